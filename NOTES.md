@@ -1,0 +1,13 @@
+# Notes
+
+## Open questions
+- **Does each readout have a raw image of its own?** It's taken to, as in a FITS file with one extension for each. So a strip is only compared with its own readout's data. A camera that puts all its readouts in one raw frame can be checked and mapped, but one readout's strip over another's data goes unnoticed, and new strings don't pack the frame again.
+- **Is every gap a fault?** It's taken to be, even the space between a mosaic's chips, so such a camera has to be given with its places side by side, or a chip at a time.
+- **What does a cropped or binned raw image look like?** The camera is taken to skip the rows and columns of data outside the window, and to bin the strip along with the data. Some controllers keep a fixed count of overscan pixels instead.
+
+## Rules that must always hold
+1. A camera passes the check exactly when its pieces form one picture: every pixel of the picture comes from one readout, and none from two.
+2. Without binning, mapping a pixel to the detector and back returns that same pixel.
+3. Calibration strips never appear in the assembled picture.
+4. A binning that would combine pixels from two readouts is refused.
+5. Cropping or binning never moves or mirrors the sky: the new strings form one picture, with each pixel where it was on the detector.
