@@ -1,0 +1,144 @@
+// A camera as its builder describes it, before anything is checked, and the text form of that.
+
+import ./sections { Position, Section, Span, parse_pair, parse_section }
+
+pub data Readout {
+  name: Text,
+  data_section: Section,  // DATASEC, in the readout's own raw image
+  strip: Section?,        // BIASSEC, in the same image
+  place: Section,         // DETSEC, always in unbinned detector pixels
+}
+
+// How many detector pixels make one raw pixel, along each axis.
+pub data Binning { x: Position, y: Position }
+
+pub const unbinned = Binning { x: 1, y: 1 }
+
+pub data Layout {
+  picture: Section,  // the part of the detector that the readouts have to cover
+  binning: Binning,
+  readouts: List<Readout>,
+}
+
+pub data Malformed { line: Int?, message: Text }
+
+// A mistake in one line, whose number isn't known yet.
+type Mistake { message: Text }
+
+fn mistake(message: Str) -> Mistake { Mistake { message } }
+
+pub fn parse_binning(text: Str) -> Binning? {
+  (x, y) = try parse_pair(text, 'x')
+  Binning { x, y }
+}
+
+pub Binning is Shown {
+  fn text(self) -> Text { "{@x}x{@y}" }
+}
+
+fn read_section(keyword: Str, text: Str) -> Section {
+  parse_section(text)
+    else fail mistake("{keyword} needs a section such as [2048:1025,1:4096], counted from 1")
+}
+
+fn read_picture(text: Str) -> Section {
+  picture = read_section("picture", text)
+  if picture.x.is_backward() or picture.y.is_backward() {
+    fail mistake("the picture can't run backward")
+  }
+
+  picture
+}
+
+fn first_word(text: Str) -> (Str, Str) {
+  trimmed = text.trim()
+  word = trimmed.words().first() else ""
+  (word, trimmed[word.size..])
+}
+
+// Reads `NAME KEYWORD=[…] …`. It isn't split into words, since a section may have spaces in it.
+fn read_readout(text: Str) -> Readout {
+  (name, fields) = first_word(text)
+  if name.is_empty() or name.has('=') { fail mistake("a readout needs a name before its sections") }
+  if name.char_list().any(c => c.is_unsafe_to_print()) {
+    fail mistake("a readout's name can't have control characters")
+  }
+
+  var given = Map<Text, Section>(), rest = fields
+  while not rest.is_blank() {
+    (before, some(value)) = rest.cut('=') else fail mistake("expected KEYWORD=[x1:x2,y1:y2]")
+    keyword = before.trim()
+    if keyword is not "DATASEC" | "BIASSEC" | "DETSEC" {
+      fail mistake("expected DATASEC, BIASSEC or DETSEC before =")
+    }
+
+    if given.has(keyword) { fail mistake("{keyword} is given twice") }
+    end = if value.find(']') is some(at) { at + 1 } else { value.size }
+    given[keyword] = read_section(keyword, value[..end])
+    rest = value[end..]
+  }
+
+  Readout {
+    name,
+    data_section: given.get("DATASEC") else fail mistake("readout {name} has no DATASEC"),
+    strip: given.get("BIASSEC"),
+    place: given.get("DETSEC") else fail mistake("readout {name} has no DETSEC"),
+  }
+}
+
+// What the lines so far have said.
+type Draft {
+  picture: Section? = none,
+  binning: Binning? = none,
+  readouts: Map<Text, Readout> = Map(),
+}
+
+fn Draft.add_line(edit self, line: Str) {
+  (keyword, rest) = first_word(line.cut('#').0)
+  match keyword {
+    "" => {}
+    "picture" => {
+      if @picture is not none { fail mistake("the picture is given twice") }
+      @picture = read_picture(rest)
+    }
+    "binning" => {
+      if @binning is not none { fail mistake("the binning is given twice") }
+      @binning = parse_binning(rest) else fail mistake("binning needs two factors, such as 2x2")
+    }
+    "readout" => {
+      readout = read_readout(rest)
+      if @readouts.has(readout.name) { fail mistake("two readouts are named {readout.name}") }
+      @readouts[readout.name] = readout
+    }
+    else => fail mistake("a line has to begin with picture, binning or readout")
+  }
+}
+
+// Runs from the detector's first pixel to the farthest place. It's none if there are no readouts.
+fn extent(readouts: [Readout]) -> Section? {
+  width = try readouts.map(readout => readout.place.x.high()).max()
+  height = try readouts.map(readout => readout.place.y.high()).max()
+  Section { x: Span { first: 1, last: width }, y: Span { first: 1, last: height } }
+}
+
+pub fn parse(text: Str) -> Layout {
+  var draft = Draft {}
+  for index, line in text.trim_prefix("\u{feff}").lines() {
+    draft.add_line(line) catch e { fail Malformed { line: index + 1, message: e.message } }
+  }
+
+  readouts = draft.readouts.values()
+  whole = extent(readouts) else fail Malformed { line: none, message: "there are no readouts" }
+  Layout { picture: draft.picture else whole, binning: draft.binning else unbinned, readouts }
+}
+
+pub fn Layout.written(self) -> Text {
+  var text = "picture {@picture}\nbinning {@binning}\n"
+  for readout in @readouts {
+    text.add("readout {readout.name} DATASEC={readout.data_section}")
+    if readout.strip is some(strip) { text.add(" BIASSEC={strip}") }
+    text.add(" DETSEC={readout.place}\n")
+  }
+
+  text
+}

@@ -1,0 +1,61 @@
+test "comments, padding, any order and Windows line ends are accepted" {
+  lines = [
+    "\u{feff}# A camera",
+    "",
+    "readout\tleft  DETSEC=[1:4,1:6] DATASEC = [ 1: 2, 1: 2]  BIASSEC=[3:4,1:2]  # the first",
+    "  binning 2x3",
+    "picture [1:9, 1:7]",
+  ]
+
+  expect parse(lines.join("\r\n")).written()
+    == "picture [1:9,1:7]\nbinning 2x3\n"
+      + "readout left DATASEC=[1:2,1:2] BIASSEC=[3:4,1:2] DETSEC=[1:4,1:6]\n"
+}
+
+test "by default, the picture runs from 1,1 to the farthest place, and isn't binned" {
+  layout = parse("""
+    readout a DATASEC=[1:2,1:2] DETSEC=[8:7,3:4]
+    readout b DATASEC=[1:2,1:2] DETSEC=[3:4,6:5]
+    """)
+  expect "{layout.picture} {layout.binning}" == "[1:8,1:6] 1x1"
+}
+
+fn complaint(text: Str) -> Text {
+  _ = parse(text) catch e { return "{e.line else 0}: {e.message}" }
+  "accepted"
+}
+
+const one = "readout a DATASEC=[1:2,1:2] DETSEC=[1:2,1:2]"
+
+test "a mistake is reported with its line" {
+  expect complaint("# nothing\n") == "0: there are no readouts"
+  expect complaint("\n\namp a") == "3: a line has to begin with picture, binning or readout"
+  expect complaint("{one}\n{one}") == "2: two readouts are named a"
+  expect complaint("binning 1x1\nbinning 1x1") == "2: the binning is given twice"
+  expect complaint("picture [1:2,1:2]\npicture [1:2,1:2]") == "2: the picture is given twice"
+  expect complaint(each("picture [2:1,1:2]", "picture [1:2,2:1]"))
+    == "1: the picture can't run backward"
+  expect complaint(each("binning 2", "binning 0x1", "binning 2x2x2"))
+    == "1: binning needs two factors, such as 2x2"
+  expect complaint(each("readout", "readout DATASEC=[1:2,1:2]"))
+    == "1: a readout needs a name before its sections"
+  expect complaint("readout a\u{1b}") == "1: a readout's name can't have control characters"
+  expect complaint("readout a DETSEC=[1:2,1:2]") == "1: readout a has no DATASEC"
+  expect complaint("readout a DATASEC=[1:2,1:2]") == "1: readout a has no DETSEC"
+  expect complaint("{one} DETSEC=[1:2,1:2]") == "1: DETSEC is given twice"
+  expect complaint("{one} TRIMSEC=[1:2,1:2]") == "1: expected DATASEC, BIASSEC or DETSEC before ="
+  expect complaint("{one} more") == "1: expected KEYWORD=[x1:x2,y1:y2]"
+  expect complaint("{one} BIASSEC={each("", "[0:2,1:2]", "[3:4,1:2")}")
+    == "1: BIASSEC needs a section such as [2048:1025,1:4096], counted from 1"
+}
+
+test "a layout reads back as it was written" (first: Readout, more: [Readout], binning: Binning) {
+  var readouts = [first] + more
+  for index, edit readout in readouts { readout.name = "é{index}" }
+  layout = Layout { picture: read_picture("[3:9,2:5]"), binning, readouts }
+  expect parse(layout.written()) == layout
+}
+
+test "no text makes the reader panic" (start: Text, end: Text) {
+  _ = complaint(each(start, "readout {start}", "{one} {start}={end}", "{one} BIASSEC={end}"))
+}
