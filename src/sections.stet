@@ -17,6 +17,65 @@ pub fn Span.has(self, position: Int) -> Bool { @low() <= position <= @high() }
 
 pub fn Section.has(self, pixel: Pixel) -> Bool { @x.has(pixel.x) and @y.has(pixel.y) }
 
+pub fn Span.contains(self, other: Span) -> Bool {
+  @low() <= other.low() and other.high() <= @high()
+}
+
+pub fn Span.meets(self, other: Span) -> Bool { @low() <= other.high() and other.low() <= @high() }
+
+pub fn Section.contains(self, other: Section) -> Bool {
+  @x.contains(other.x) and @y.contains(other.y)
+}
+
+pub fn Section.meets(self, other: Section) -> Bool {
+  claim result == any pixel: Pixel { @has(pixel) and other.has(pixel) }
+
+  spec corner = Pixel { x: max(@x.low(), other.x.low()), y: max(@y.low(), other.y.low()) }
+  prove (@x.meets(other.x) and @y.meets(other.y)) == (@has(corner) and other.has(corner))
+  @x.meets(other.x) and @y.meets(other.y)
+}
+
+// The positions that both spans have, running forward.
+pub fn Span.common(self, other: Span) -> Span {
+  require @meets(other)
+
+  Span { first: max(@low(), other.low()), last: min(@high(), other.high()) }
+}
+
+pub fn Section.common(self, other: Section) -> Section {
+  require @meets(other)
+
+  Section { x: @x.common(other.x), y: @y.common(other.y) }
+}
+
+// What's left when a hole is cut out: the rows below and above it, and the pixels to either side.
+pub fn Section.without(self, hole: Section) -> List<Section> {
+  claim every pixel: Pixel {
+    result.any(part => part.has(pixel)) == (@has(pixel) and not hole.has(pixel))
+  }
+
+  if not @meets(hole) { return [self] }
+  cut = @common(hole)
+  var parts = List<Section>()
+  if @y.low() < cut.y.low() {
+    parts.push(Section { x: @x, y: Span { first: @y.low(), last: cut.y.low() - 1 } })
+  }
+
+  if @x.low() < cut.x.low() {
+    parts.push(Section { x: Span { first: @x.low(), last: cut.x.low() - 1 }, y: cut.y })
+  }
+
+  if cut.x.high() < @x.high() {
+    parts.push(Section { x: Span { first: cut.x.high() + 1, last: @x.high() }, y: cut.y })
+  }
+
+  if cut.y.high() < @y.high() {
+    parts.push(Section { x: @x, y: Span { first: cut.y.high() + 1, last: @y.high() } })
+  }
+
+  parts
+}
+
 // Reads two numbers from 1 up. FITS headers often pad them, so spaces are allowed.
 pub fn parse_pair(text: Str, separator: Ascii) -> (Position, Position)? {
   (before, some(after)) = text.cut(separator) else return none
@@ -36,6 +95,8 @@ pub fn parse_section(text: Str) -> Section? {
   (x, some(y)) = inside.cut(',') else return none
   Section { x: try parse_span(x), y: try parse_span(y) }
 }
+
+pub fn Section.dimensions(self) -> Text { "{@x.size()}x{@y.size()}" }
 
 pub Section is Shown {
   fn text(self) -> Text { "[{@x.first}:{@x.last},{@y.first}:{@y.last}]" }

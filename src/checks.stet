@@ -1,0 +1,165 @@
+// Finds what keeps a layout's pieces from forming one picture.
+
+import ./layouts { Binning, Layout, Readout }
+import ./sections { Pixel, Position, Section, Span }
+
+pub type Problem =
+  | wrong_size(Readout, Binning)
+  | strip_on_data(name: Text, at: Section)
+  | outside(Readout, picture: Section)
+  | overlap(Overlap)
+  | gap(Section)
+
+// Only the first earlier readout is named, or a report could have a line for every pair.
+pub data Overlap { earlier: Text, later: Text, at: Section, others: Int }
+
+// The data is just the right size to fill its place, and no pixel of the strip is data.
+pub spec fn is_usable(readout: Readout, binning: Binning) -> Bool {
+  readout.place.x.size() == readout.data_section.x.size() * binning.x
+    and readout.place.y.size() == readout.data_section.y.size() * binning.y
+    and not (readout.strip is some(strip) and strip.meets(readout.data_section))
+}
+
+pub spec fn is_covered(readouts: [Readout], pixel: Pixel) -> Bool {
+  any readout in readouts { readout.place.has(pixel) }
+}
+
+pub spec fn are_apart(readouts: [Readout]) -> Bool {
+  every later in 0..readouts.size {
+    every earlier in 0..later { not readouts[earlier].place.meets(readouts[later].place) }
+  }
+}
+
+pub spec fn forms_one_picture(layout: Layout) -> Bool {
+  (every readout in layout.readouts {
+    is_usable(readout, layout.binning) and layout.picture.contains(readout.place)
+  })
+    and are_apart(layout.readouts)
+    and every pixel: Pixel {
+      if layout.picture.has(pixel) { is_covered(layout.readouts, pixel) }
+    }
+}
+
+fn fills(data_span: Span, place: Span, factor: Position) -> Bool {
+  claim result == (place.size() == data_span.size() * factor)
+
+  data_span.size().checked_mul(factor) == place.size()
+}
+
+fn readout_problems(readout: Readout, layout: Layout) -> List<Problem> {
+  claim result.is_empty()
+    == (is_usable(readout, layout.binning) and layout.picture.contains(readout.place))
+
+  var found = List<Problem>()
+  if not fills(readout.data_section.x, readout.place.x, layout.binning.x)
+      or not fills(readout.data_section.y, readout.place.y, layout.binning.y) {
+    found.push(:wrong_size(readout, layout.binning))
+  }
+
+  if readout.strip is some(strip) and strip.meets(readout.data_section) {
+    found.push(:strip_on_data(readout.name, strip.common(readout.data_section)))
+  }
+
+  if not layout.picture.contains(readout.place) { found.push(:outside(readout, layout.picture)) }
+  found
+}
+
+fn overlaps(readouts: [Readout]) -> List<Problem> {
+  claim result.is_empty() == are_apart(readouts)
+
+  var found = List<Problem>()
+  for index, later in readouts {
+    invariant found.is_empty() == are_apart(readouts[..index])
+
+    before = readouts[..index]
+    earlier = before.first_where(other => other.place.meets(later.place)) else continue
+    found.push(:overlap(Overlap {
+      earlier: earlier.name,
+      later: later.name,
+      at: earlier.place.common(later.place),
+      others: before.count(other => other.place.meets(later.place)) - 1,
+    }))
+  }
+
+  found
+}
+
+// Cuts each place out of the picture, so the time doesn't depend on the number of pixels.
+pub fn gaps(layout: Layout) -> List<Section> {
+  claim every pixel: Pixel {
+    result.any(gap => gap.has(pixel))
+      == (layout.picture.has(pixel) and not is_covered(layout.readouts, pixel))
+  }
+
+  var left: List<Section> = [layout.picture]
+  for index, readout in layout.readouts {
+    invariant every pixel: Pixel {
+      left.any(gap => gap.has(pixel))
+        == (layout.picture.has(pixel) and not is_covered(layout.readouts[..index], pixel))
+    }
+
+    left = cut_out(left, readout.place)
+  }
+
+  left
+}
+
+fn cut_out(parts: [Section], hole: Section) -> List<Section> {
+  claim every pixel: Pixel {
+    result.any(part => part.has(pixel))
+      == (parts.any(part => part.has(pixel)) and not hole.has(pixel))
+  }
+
+  var left = List<Section>()
+  for index, part in parts {
+    invariant every pixel: Pixel {
+      left.any(kept => kept.has(pixel))
+        == (parts[..index].any(done => done.has(pixel)) and not hole.has(pixel))
+    }
+
+    // Most parts miss the hole, and this saves making a list for each of them.
+    if part.meets(hole) { left.append(part.without(hole)) } else { left.push(part) }
+  }
+
+  left
+}
+
+pub fn problems(layout: Layout) -> List<Problem> {
+  claim result.is_empty() == forms_one_picture(layout)
+
+  var found = List<Problem>()
+  for index, readout in layout.readouts {
+    invariant found.is_empty() == every done in layout.readouts[..index] {
+      is_usable(done, layout.binning) and layout.picture.contains(done.place)
+    }
+
+    found.append(readout_problems(readout, layout))
+  }
+
+  found.append(overlaps(layout.readouts))
+  holes = gaps(layout)
+  if holes.first() is some(hole) {
+    spec corner = Pixel { x: hole.x.first, y: hole.y.first }
+    prove holes.any(gap => gap.has(corner))
+    prove layout.picture.has(corner) and not is_covered(layout.readouts, corner)
+  }
+
+  found.append(holes.map(hole => Problem.gap(hole)))
+  found
+}
+
+pub fn Problem.message(self) -> Text {
+  match self {
+    :wrong_size(readout, binning) =>
+      "size: readout {readout.name} has {readout.data_section.dimensions()} pixels of data, "
+        + "binned {binning}, for a place of {readout.place.dimensions()}"
+    :strip_on_data(name, at) => "strip: readout {name} has both strip and data at raw {at}"
+    :outside(readout, picture) =>
+      "outside: readout {readout.name} at {readout.place} leaves the picture {picture}"
+    :overlap(Overlap { earlier, later, at, others }) => {
+      more = if others > 0 { ", and {later} overlaps {others} more before it" } else { "" }
+      "overlap: readouts {earlier} and {later} both cover {at}{more}"
+    }
+    :gap(at) => "gap: no readout covers {at}"
+  }
+}
