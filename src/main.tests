@@ -1,0 +1,43 @@
+import server/scenarios { CommandResult, run_command }
+
+const camera: [u8] = embed "../examples/camera.txt"
+
+const broken = """
+  readout a DATASEC=[1:4,1:4] BIASSEC=[4:6,1:4] DETSEC=[1:4,1:4]
+  readout b DATASEC=[1:4,1:4] BIASSEC=[5:6,1:4] DETSEC=[9:6,1:4]
+  """
+
+fn with_tool(scene: fn()) {
+  files: [(Str, [u8])] = [("camera", camera), ("broken", broken)]
+  scenarios.run(main, autostart: false, files: files, scene)
+}
+
+fn prints(lines: Str) -> CommandResult { CommandResult { stdout: "{lines}\n" } }
+
+fn stops(exit_code: u8, message: Str) -> CommandResult {
+  CommandResult { exit_code, stderr: "sections: {message}\n" }
+}
+
+test "check passes a sound camera, and lists a broken one's problems" with scenarios {
+  with_tool(() => {
+    passed = prints("ok: one picture of [1:2048,1:4096] from 2 readouts, binned 1x1")
+    expect run_command("check camera") == passed
+    expect run_command("check -", input: camera) == passed
+    expect run_command("check broken") == CommandResult {
+      exit_code: 1,
+      stdout: "strip: readout a has both strip and data at raw [4:4,1:4]\n"
+        + "gap: no readout covers [5:5,1:4]\n",
+    }
+  })
+}
+
+test "input that can't be read exits with 2" with scenarios {
+  with_tool(() => {
+    expect run_command("check none") == stops(2, "none: no such file or folder")
+    expect run_command("check -") == stops(2, "there are no readouts")
+    expect run_command("check -", input: [0xff]) == stops(2, "the layout isn't UTF-8 text")
+    expect run_command("check -", input: "\nreadout a")
+      == stops(2, "line 2: readout a has no DATASEC")
+    expect run_command("check").exit_code == 2
+  })
+}
