@@ -16,3 +16,8 @@ pub fn assemble(take layout: Layout) -> Camera {
   if not problems.is_empty() { fail NotOnePicture { problems } }
   Camera { layout }
 }
+
+pub fn NotOnePicture.message(self) -> Text {
+  count = @problems.size.with_noun("problem", "problems")
+  "the pieces don't form one picture: `sections check` lists {count}"
+}

@@ -1,6 +1,7 @@
 // A camera as its builder describes it, before anything is checked, and the text form of that.
 
-import ./sections { Position, Section, Span, parse_pair, parse_section }
+import ./axes { Axis }
+import ./sections { Pixel, Position, Section, Span, parse_pair, parse_section }
 
 pub data Readout {
   name: Text,
@@ -18,6 +19,21 @@ pub data Layout {
   picture: Section,  // the part of the detector that the readouts have to cover
   binning: Binning,
   readouts: List<Readout>,
+}
+
+pub fn Readout.x_axis(self, binning: Binning) -> Axis {
+  Axis { data_span: @data_section.x, place: @place.x, factor: binning.x }
+}
+
+pub fn Readout.y_axis(self, binning: Binning) -> Axis {
+  Axis { data_span: @data_section.y, place: @place.y, factor: binning.y }
+}
+
+pub fn Readout.is_on_strip(self, raw: Pixel) -> Bool { @strip is some(strip) and strip.has(raw) }
+
+// This raw pixel holds the light that fell on this pixel of the detector.
+pub spec fn Readout.shows(self, binning: Binning, raw: Pixel, detector: Pixel) -> Bool {
+  @x_axis(binning).shows(raw.x, detector.x) and @y_axis(binning).shows(raw.y, detector.y)
 }
 
 pub data Malformed { line: Int?, message: Text }

@@ -5,12 +5,18 @@ import io
 import system
 import ./cameras { Camera, NotOnePicture }
 import ./layouts { Malformed }
+import ./mapping { RawPixel, Unmapped }
+import ./sections { Pixel }
 
 // Works with the section strings of a camera that has several readouts.
 // LAYOUT is a file, or - for standard input, with a line like this for each readout:
 //   readout right DATASEC=[1:1024,1:4096] BIASSEC=[1025:1056,1:4096] DETSEC=[2048:1025,1:4096]
 type Command =
   | check(layout: cli.FileOrDash)  // list gaps, overlaps and pieces that don't fit
+  // find where raw pixel X,Y lands
+  | to_detector(layout: cli.FileOrDash, readout: Text, pixel: Pixel)
+  // find the readout and raw pixel for detector pixel X,Y
+  | to_raw(layout: cli.FileOrDash, pixel: Pixel)
 
 Command is cli.Cli
 
@@ -32,10 +38,30 @@ fn check(file: cli.FileOrDash) -> u8 {
   0
 }
 
+// A binned pixel covers several of the detector's, so it's printed as a section.
+fn print_detector_pixel(camera: Camera, name: Str, pixel: Pixel) {
+  readout = mapping.find_readout(camera, name)
+  block = mapping.to_detector(camera, RawPixel { readout, pixel })
+  if camera.layout.binning == layouts.unbinned {
+    Console.print("{Pixel { x: block.x.first, y: block.y.first }}")
+  } else {
+    Console.print("{block}")
+  }
+}
+
+fn print_raw_pixel(camera: Camera, pixel: Pixel) {
+  raw = mapping.to_raw(camera, pixel)
+  Console.print("{camera.layout.readouts[raw.readout].name} {raw.pixel}")
+}
+
 fn run(command: Command) -> u8 {
   match command {
-    :check(file) => check(file)
+    :check(file) => return check(file)
+    :to_detector(file, name, pixel) => print_detector_pixel(load(file), name, pixel)
+    :to_raw(file, pixel) => print_raw_pixel(load(file), pixel)
   }
+
+  0
 }
 
 fn complain(code: u8, message: Str) -> u8 {
@@ -49,6 +75,8 @@ fn main() -> u8 {
       io.Error(cause) => complain(2, cause.unquoted())
       Malformed(bad) =>
         complain(2, if bad.line is some(line) { "line {line}: {bad.message}" } else { bad.message })
+      NotOnePicture(broken) => complain(1, broken.message())
+      Unmapped(reason) => complain(1, reason.message())
     }
   }
 }

@@ -41,3 +41,30 @@ test "input that can't be read exits with 2" with scenarios {
     expect run_command("check").exit_code == 2
   })
 }
+
+test "pixels map in both directions" with scenarios {
+  with_tool(() => {
+    expect run_command("to-detector camera left 1024,7") == prints("1024,7")
+    expect run_command("to-detector camera right 1,7") == prints("2048,7")
+    expect run_command("to-raw camera 1025,4096") == prints("right 1024,4096")
+
+    binned = "binning 2x1\nreadout a DATASEC=[1:2,1:2] DETSEC=[4:1,1:2]"
+    expect run_command("to-detector - a 1,2", input: binned) == prints("[3:4,2:2]")
+    expect run_command("to-raw - 3,2", input: binned) == prints("a 1,2")
+  })
+}
+
+test "a pixel that isn't in the picture is refused" with scenarios {
+  with_tool(() => {
+    expect run_command("to-detector camera left 1025,1")
+      == stops(1, "raw pixel 1025,1 is in the calibration strip, so it isn't in the picture")
+    expect run_command("to-detector camera left 1057,1")
+      == stops(1, "raw pixel 1057,1 is outside the data section [1:1024,1:4096]")
+    expect run_command("to-detector camera top 1,1") == stops(1, "no readout is named top")
+    expect run_command("to-raw camera 2049,1")
+      == stops(1, "pixel 2049,1 is outside the picture [1:2048,1:4096]")
+    expect run_command("to-raw broken 1,1")
+      == stops(1, "the pieces don't form one picture: `sections check` lists 2 problems")
+    expect run_command("to-raw camera 0,1").exit_code == 2
+  })
+}

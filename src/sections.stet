@@ -15,6 +15,21 @@ pub fn Span.size(self) -> Position { @high() - @low() + 1 }
 pub fn Span.is_backward(self) -> Bool { @first > @last }
 pub fn Span.has(self, position: Int) -> Bool { @low() <= position <= @high() }
 
+pub fn Span.forward(self) -> Span { Span { first: @low(), last: @high() } }
+
+// How far a position is from the first one, in the span's own direction. `after` undoes it.
+pub fn Span.steps_to(self, position: Position) -> Int {
+  require @has(position)
+
+  if @is_backward() { @first - position } else { position - @first }
+}
+
+pub fn Span.after(self, steps: Int) -> Position {
+  require 0 <= steps < @size()
+
+  if @is_backward() { @first - steps } else { @first + steps }
+}
+
 pub fn Section.has(self, pixel: Pixel) -> Bool { @x.has(pixel.x) and @y.has(pixel.y) }
 
 pub fn Span.contains(self, other: Span) -> Bool {
@@ -100,4 +115,17 @@ pub fn Section.dimensions(self) -> Text { "{@x.size()}x{@y.size()}" }
 
 pub Section is Shown {
   fn text(self) -> Text { "[{@x.first}:{@x.last},{@y.first}:{@y.last}]" }
+}
+
+pub Pixel is Shown {
+  fn text(self) -> Text { "{@x},{@y}" }
+}
+
+pub Pixel is FromText {
+  misfit = "must be a pixel such as 1025,1, counted from 1"
+
+  fn read(text: Str) -> Pixel? {
+    (x, y) = try parse_pair(text, ',')
+    Pixel { x, y }
+  }
 }

@@ -1,0 +1,104 @@
+// Maps pixels between a readout's raw image and the detector.
+
+import ./cameras { Camera }
+import ./layouts { unbinned }
+import ./sections { Pixel, Section }
+
+// `readout` is a position in the layout's list.
+pub data RawPixel { readout: Size, pixel: Pixel }
+
+pub type Unmapped =
+  | no_readout(name: Text)
+  | on_strip(Pixel)
+  | not_data(Pixel, data_section: Section)
+  | off_picture(Pixel, picture: Section)
+
+pub fn find_readout(camera: Camera, name: Str) -> Size {
+  claim succeeds == camera.layout.readouts.any(readout => readout.name == name)
+  claim if succeeds {
+    result < camera.layout.readouts.size and camera.layout.readouts[result].name == name
+  }
+
+  camera.layout.readouts.find_where(readout => readout.name == name)
+    else fail Unmapped.no_readout(name)
+}
+
+// Returns the detector pixels that a raw pixel holds, which is just one without binning.
+pub fn to_detector(camera: Camera, raw: RawPixel) -> Section {
+  require raw.readout < camera.layout.readouts.size
+  spec source = camera.layout.readouts[raw.readout]
+  claim succeeds == source.data_section.has(raw.pixel)
+  claim if source.is_on_strip(raw.pixel) { fails }
+  claim if succeeds {
+    every pixel: Pixel {
+      result.has(pixel) == source.shows(camera.layout.binning, raw.pixel, pixel)
+    }
+  }
+
+  claim if succeeds and camera.layout.binning == unbinned {
+    result.x.size() == 1 and result.y.size() == 1
+  }
+
+  readout = camera.layout.readouts[raw.readout]
+  if readout.is_on_strip(raw.pixel) { fail Unmapped.on_strip(raw.pixel) }
+  if not readout.data_section.has(raw.pixel) {
+    fail Unmapped.not_data(raw.pixel, readout.data_section)
+  }
+
+  Section {
+    x: readout.x_axis(camera.layout.binning).to_detector(raw.pixel.x),
+    y: readout.y_axis(camera.layout.binning).to_detector(raw.pixel.y),
+  }
+}
+
+pub fn to_raw(camera: Camera, pixel: Pixel) -> RawPixel {
+  spec readouts = camera.layout.readouts
+  claim succeeds == camera.layout.picture.has(pixel)
+  claim if succeeds {
+    result.readout < readouts.size
+      and readouts[result.readout].shows(camera.layout.binning, result.pixel, pixel)
+  }
+
+  // No pixel of the picture comes from a calibration strip.
+  claim if succeeds { not readouts[result.readout].is_on_strip(result.pixel) }
+
+  index = camera.layout.readouts.find_where(readout => readout.place.has(pixel))
+    else fail Unmapped.off_picture(pixel, camera.layout.picture)
+  readout = camera.layout.readouts[index]
+  RawPixel {
+    readout: index,
+    pixel: Pixel {
+      x: readout.x_axis(camera.layout.binning).to_raw(pixel.x),
+      y: readout.y_axis(camera.layout.binning).to_raw(pixel.y),
+    },
+  }
+}
+
+// Every pixel of data maps to the detector and back to itself, from any pixel that it covers.
+pub fn returns_to_raw(camera: Camera, raw: RawPixel, pixel: Pixel) -> Bool {
+  require raw.readout < camera.layout.readouts.size
+  require camera.layout.readouts[raw.readout].data_section.has(raw.pixel)
+  claim succeeds and result
+
+  block = to_detector(camera, raw)
+  not block.has(pixel) or to_raw(camera, pixel) == raw
+}
+
+// Every pixel of the picture maps to a raw pixel that covers it, and no other without binning.
+pub fn returns_to_detector(camera: Camera, pixel: Pixel) -> Bool {
+  require camera.layout.picture.has(pixel)
+  claim succeeds and result
+
+  block = to_detector(camera, to_raw(camera, pixel))
+  block.has(pixel)
+    and (camera.layout.binning != unbinned or (block.x.size() == 1 and block.y.size() == 1))
+}
+
+pub fn Unmapped.message(self) -> Text {
+  match self {
+    :no_readout(name) => "no readout is named {name}"
+    :on_strip(pixel) => "raw pixel {pixel} is in the calibration strip, so it isn't in the picture"
+    :not_data(pixel, section) => "raw pixel {pixel} is outside the data section {section}"
+    :off_picture(pixel, picture) => "pixel {pixel} is outside the picture {picture}"
+  }
+}
