@@ -7,6 +7,8 @@ pub data Axis { data_span: Span, place: Span, factor: Position }
 
 pub spec fn Axis.fits(self) -> Bool { @place.size() == @data_span.size() * @factor }
 
+pub fn Axis.is_flipped(self) -> Bool { @data_span.is_backward() != @place.is_backward() }
+
 // What the strings mean: this raw position holds the light that fell on this detector position.
 pub spec fn Axis.shows(self, raw: Int, detector: Int) -> Bool {
   raw_steps = (raw - @data_span.first).abs()

@@ -17,6 +17,26 @@ pub fn assemble(take layout: Layout) -> Camera {
   Camera { layout }
 }
 
+// For a layout that's made from another camera's, and so needs no search for problems.
+pub fn from_sound(take layout: Layout) -> Camera {
+  proved require forms_one_picture(layout)
+  claim result.layout == old layout
+
+  Camera { layout }
+}
+
+// The names of the readouts that had a strip in the original, and have none here.
+pub fn Camera.lost_strips(self, original: Camera) -> List<Text> {
+  had_strip = Set.of(
+    original.layout.readouts
+      .filter(readout => readout.strip is not none)
+      .map(readout => readout.name)
+  )
+  @layout.readouts
+    .filter(readout => readout.strip is none and had_strip.has(readout.name))
+    .map(readout => readout.name)
+}
+
 pub fn NotOnePicture.message(self) -> Text {
   count = @problems.size.with_noun("problem", "problems")
   "the pieces don't form one picture: `sections check` lists {count}"

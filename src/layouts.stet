@@ -29,6 +29,20 @@ pub fn Readout.y_axis(self, binning: Binning) -> Axis {
   Axis { data_span: @data_section.y, place: @place.y, factor: binning.y }
 }
 
+// There's a strip only if something is left of it along both axes.
+pub fn readout_from_axes(name: Str, x: Axis, y: Axis, strip_x: Span?, strip_y: Span?) -> Readout {
+  Readout {
+    name,
+    data_section: Section { x: x.data_span, y: y.data_span },
+    strip: if strip_x is some(columns) and strip_y is some(rows) {
+      Section { x: columns, y: rows }
+    } else {
+      none
+    },
+    place: Section { x: x.place, y: y.place },
+  }
+}
+
 pub fn Readout.is_on_strip(self, raw: Pixel) -> Bool { @strip is some(strip) and strip.has(raw) }
 
 // This raw pixel holds the light that fell on this pixel of the detector.
@@ -59,10 +73,7 @@ fn read_section(keyword: Str, text: Str) -> Section {
 
 fn read_picture(text: Str) -> Section {
   picture = read_section("picture", text)
-  if picture.x.is_backward() or picture.y.is_backward() {
-    fail mistake("the picture can't run backward")
-  }
-
+  if picture.is_flipped() { fail mistake("the picture can't run backward") }
   picture
 }
 

@@ -4,9 +4,10 @@ import cli
 import io
 import system
 import ./cameras { Camera, NotOnePicture }
+import ./cropping { CropRefusal }
 import ./layouts { Malformed }
 import ./mapping { RawPixel, Unmapped }
-import ./sections { Pixel }
+import ./sections { Pixel, Section }
 
 // Works with the section strings of a camera that has several readouts.
 // LAYOUT is a file, or - for standard input, with a line like this for each readout:
@@ -17,6 +18,8 @@ type Command =
   | to_detector(layout: cli.FileOrDash, readout: Text, pixel: Pixel)
   // find the readout and raw pixel for detector pixel X,Y
   | to_raw(layout: cli.FileOrDash, pixel: Pixel)
+  // write the layout of an exposure of just a WINDOW of the detector, such as '[1:512,1:512]'
+  | crop(layout: cli.FileOrDash, window: Section)
 
 Command is cli.Cli
 
@@ -54,11 +57,23 @@ fn print_raw_pixel(camera: Camera, pixel: Pixel) {
   Console.print("{camera.layout.readouts[raw.readout].name} {raw.pixel}")
 }
 
+fn print_exposure(camera: Camera, exposure: Camera) {
+  for name in exposure.lost_strips(camera) {
+    io.print_error("sections: warning: nothing is left of readout {name}'s calibration strip")
+  }
+
+  io.with_stdout(add => add(exposure.layout.written()))
+}
+
 fn run(command: Command) -> u8 {
   match command {
     :check(file) => return check(file)
     :to_detector(file, name, pixel) => print_detector_pixel(load(file), name, pixel)
     :to_raw(file, pixel) => print_raw_pixel(load(file), pixel)
+    :crop(file, window) => {
+      camera = load(file)
+      print_exposure(camera, cropping.crop(camera, window))
+    }
   }
 
   0
@@ -77,6 +92,7 @@ fn main() -> u8 {
         complain(2, if bad.line is some(line) { "line {line}: {bad.message}" } else { bad.message })
       NotOnePicture(broken) => complain(1, broken.message())
       Unmapped(reason) => complain(1, reason.message())
+      CropRefusal(reason) => complain(1, reason.message())
     }
   }
 }

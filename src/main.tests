@@ -68,3 +68,35 @@ test "a pixel that isn't in the picture is refused" with scenarios {
     expect run_command("to-raw camera 0,1").exit_code == 2
   })
 }
+
+test "crop writes a layout, and leaves out a readout that the window misses" with scenarios {
+  with_tool(() => {
+    expect run_command("crop camera [1001:1100,201:300]") == prints("""
+      picture [1001:1100,201:300]
+      binning 1x1
+      readout left DATASEC=[1:24,1:100] BIASSEC=[25:56,1:100] DETSEC=[1001:1024,201:300]
+      readout right DATASEC=[1:76,1:100] BIASSEC=[77:108,1:100] DETSEC=[1100:1025,201:300]
+      """)
+    expect run_command("crop camera [1025:1025,1:1]") == prints("""
+      picture [1025:1025,1:1]
+      binning 1x1
+      readout right DATASEC=[1:1,1:1] BIASSEC=[2:33,1:1] DETSEC=[1025:1025,1:1]
+      """)
+  })
+}
+
+test "crop refuses a bad window, and warns of a lost strip" with scenarios {
+  with_tool(() => {
+    expect run_command("crop camera [1:2049,1:9]")
+      == stops(1, "the window [1:2049,1:9] leaves the picture [1:2048,1:4096]")
+    expect run_command("crop camera [9:1,1:9]")
+      == stops(1, "the window [9:1,1:9] runs backward, and a crop can't flip the detector")
+    expect run_command("crop camera [1:9]").exit_code == 2
+
+    short_strip = "readout a DATASEC=[1:4,1:4] BIASSEC=[5:6,1:2] DETSEC=[1:4,1:4]"
+    expect run_command("crop - [1:4,3:4]", input: short_strip) == CommandResult {
+      stdout: "picture [1:4,3:4]\nbinning 1x1\nreadout a DATASEC=[1:4,1:2] DETSEC=[1:4,3:4]\n",
+      stderr: "sections: warning: nothing is left of readout a's calibration strip\n",
+    }
+  })
+}

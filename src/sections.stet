@@ -17,6 +17,13 @@ pub fn Span.has(self, position: Int) -> Bool { @low() <= position <= @high() }
 
 pub fn Span.forward(self) -> Span { Span { first: @low(), last: @high() } }
 
+// The positions from low to high, in this span's direction.
+pub fn Span.with_ends(self, low: Position, high: Position) -> Span {
+  require low <= high
+
+  if @is_backward() { Span { first: high, last: low } } else { Span { first: low, last: high } }
+}
+
 // How far a position is from the first one, in the span's own direction. `after` undoes it.
 pub fn Span.steps_to(self, position: Position) -> Int {
   require @has(position)
@@ -30,6 +37,7 @@ pub fn Span.after(self, steps: Int) -> Position {
   if @is_backward() { @first - steps } else { @first + steps }
 }
 
+pub fn Section.is_flipped(self) -> Bool { @x.is_backward() or @y.is_backward() }
 pub fn Section.has(self, pixel: Pixel) -> Bool { @x.has(pixel.x) and @y.has(pixel.y) }
 
 pub fn Span.contains(self, other: Span) -> Bool {
@@ -128,4 +136,10 @@ pub Pixel is FromText {
     (x, y) = try parse_pair(text, ',')
     Pixel { x, y }
   }
+}
+
+pub Section is FromText {
+  misfit = "must be a section such as [1:2048,1:4096], counted from 1"
+
+  fn read(text: Str) -> Section? { parse_section(text) }
 }

@@ -1,0 +1,175 @@
+// Works out the strings of an exposure that reads only a window of the detector. Each readout skips
+// its rows and columns of data outside the window, and the rest of its raw image closes up.
+
+import ./axes { Axis }
+import ./cameras { Camera }
+import ./checks { are_apart, is_covered, is_usable }
+import ./layouts { Binning, Layout, Readout }
+import ./sections { Pixel, Position, Section, Span }
+
+pub type CropRefusal =
+  | backward(window: Section)
+  | off_picture(window: Section, picture: Section)
+  | splits_pixels(name: Text, Binning)
+
+// How many raw positions of data are skipped at each end, along one axis of a raw image.
+data Skips { data_span: Span, below: Int, above: Int }
+  where 0 <= below, 0 <= above, below < data_span.size() - above
+
+// How many of the raw positions from 1 to this one are still read.
+fn Skips.read_up_to(self, position: Int) -> Int {
+  require position >= 0
+
+  skipped_below = (position - (@data_span.low() - 1)).clamp(0, @below)
+  skipped_above = (position - (@data_span.high() - @above)).clamp(0, @above)
+  position - skipped_below - skipped_above
+}
+
+// Where a raw span ends up. It's none if all of it is skipped.
+fn Skips.moved(self, span: Span) -> Span? {
+  before = @read_up_to(span.low() - 1)
+  end = @read_up_to(span.high())
+  if before < end { span.with_ends(before + 1, end) } else { none }
+}
+
+fn splits_pixel(axis: Axis, window: Span) -> Bool {
+  require axis.place.meets(window)
+
+  kept = axis.place.common(window)
+  (kept.low() - axis.place.low()) % axis.factor != 0
+    or (axis.place.high() - kept.high()) % axis.factor != 0
+}
+
+// The new axis shows just the part of the place that's in the window, and each detector position
+// has the raw position that it had, less those that were skipped below it.
+spec fn is_cropped_axis(new: Axis, axis: Axis, window: Span) -> Bool {
+  opaque
+  kept = axis.place.common(window)
+  skipped = if axis.is_flipped() {
+    axis.place.high() - kept.high()
+  } else {
+    kept.low() - axis.place.low()
+  }
+
+  new.place.forward() == kept and every raw: Position, detector: Position {
+    if axis.shows(raw, detector) and window.has(detector) {
+      new.shows(raw - skipped / axis.factor, detector)
+    }
+  }
+}
+
+// Returns the new axis, and what's left of the strip along it.
+fn crop_axis(axis: Axis, strip: Span?, window: Span) -> (Axis, Span?) {
+  proved require axis.fits() and axis.place.meets(window) and not splits_pixel(axis, window)
+  claim result.0.fits() and result.0.factor == axis.factor
+  claim is_cropped_axis(result.0, axis, window)
+  claim if result.1 is some(moved) {
+    strip is some(span) and (span.meets(axis.data_span) or not moved.meets(result.0.data_span))
+  }
+
+  kept = axis.place.common(window)
+  low_end = (kept.low() - axis.place.low()) / axis.factor
+  high_end = (axis.place.high() - kept.high()) / axis.factor
+  size = axis.data_span.size() - low_end - high_end
+  prove kept.size() == size * axis.factor
+  skips = if axis.is_flipped() {
+    Skips { data_span: axis.data_span, below: high_end, above: low_end }
+  } else {
+    Skips { data_span: axis.data_span, below: low_end, above: high_end }
+  }
+
+  low = axis.data_span.low()
+  cropped = Axis {
+    data_span: axis.data_span.with_ends(low, low + (size - 1)),
+    place: axis.place.with_ends(kept.first, kept.last),
+    factor: axis.factor,
+  }
+
+  (cropped, if strip is some(span) { skips.moved(span) } else { none })
+}
+
+fn splits_pixels(readout: Readout, binning: Binning, window: Section) -> Bool {
+  readout.place.meets(window)
+    and (splits_pixel(readout.x_axis(binning), window.x)
+      or splits_pixel(readout.y_axis(binning), window.y))
+}
+
+spec fn is_cropped(new: Readout, readout: Readout, binning: Binning, window: Section) -> Bool {
+  opaque
+  new.name == readout.name
+    and readout.place.meets(window)
+    and is_cropped_axis(new.x_axis(binning), readout.x_axis(binning), window.x)
+    and is_cropped_axis(new.y_axis(binning), readout.y_axis(binning), window.y)
+}
+
+fn crop_readout(readout: Readout, binning: Binning, window: Section) -> Readout {
+  proved require is_usable(readout, binning)
+  proved require readout.place.meets(window) and not splits_pixels(readout, binning, window)
+  claim is_usable(result, binning) and is_cropped(result, readout, binning, window)
+  claim window.contains(result.place) and readout.place.contains(result.place)
+  claim every pixel: Pixel {
+    result.place.has(pixel) == (readout.place.has(pixel) and window.has(pixel))
+  }
+
+  (x, strip_x) = crop_axis(readout.x_axis(binning), readout.strip?.x, window.x)
+  (y, strip_y) = crop_axis(readout.y_axis(binning), readout.strip?.y, window.y)
+  layouts.readout_from_axes(readout.name, x, y, strip_x, strip_y)
+}
+
+pub fn crop(camera: Camera, window: Section) -> Camera {
+  spec before = camera.layout
+  claim succeeds
+    == (not window.is_flipped()
+      and before.picture.contains(window)
+      and not before.readouts.any(readout => splits_pixels(readout, before.binning, window)))
+  claim if succeeds {
+    result.layout.picture == window and result.layout.binning == before.binning
+  }
+
+  claim if succeeds {
+    every new in result.layout.readouts {
+      any readout in before.readouts { is_cropped(new, readout, before.binning, window) }
+    }
+  }
+
+  layout = camera.layout
+  if window.is_flipped() { fail CropRefusal.backward(window) }
+  if not layout.picture.contains(window) { fail CropRefusal.off_picture(window, layout.picture) }
+  if layout.readouts.first_where(readout => splits_pixels(readout, layout.binning, window))
+      is some(split) {
+    fail CropRefusal.splits_pixels(split.name, layout.binning)
+  }
+
+  var readouts = List<Readout>()
+  for index, readout in layout.readouts {
+    invariant every new in readouts {
+      is_usable(new, layout.binning) and window.contains(new.place)
+    }
+
+    invariant every new in readouts {
+      any done in layout.readouts[..index] {
+        done.place.contains(new.place) and is_cropped(new, done, layout.binning, window)
+      }
+    }
+
+    invariant are_apart(readouts)
+    invariant every pixel: Pixel {
+      if window.has(pixel) and is_covered(layout.readouts[..index], pixel) {
+        is_covered(readouts, pixel)
+      }
+    }
+
+    if readout.place.meets(window) { readouts.push(crop_readout(readout, layout.binning, window)) }
+  }
+
+  cameras.from_sound(Layout { picture: window, binning: layout.binning, readouts })
+}
+
+pub fn CropRefusal.message(self) -> Text {
+  match self {
+    :backward(window) => "the window {window} runs backward, and a crop can't flip the detector"
+    :off_picture(window, picture) => "the window {window} leaves the picture {picture}"
+    :splits_pixels(name, binning) =>
+      "the window would split pixels of readout {name}, which are binned {binning}"
+  }
+}
