@@ -66,6 +66,12 @@ pub Binning is Shown {
   fn text(self) -> Text { "{@x}x{@y}" }
 }
 
+pub Binning is FromText {
+  misfit = "must be two factors from 1 up, such as 2x2"
+
+  fn read(text: Str) -> Binning? { parse_binning(text) }
+}
+
 fn read_section(keyword: Str, text: Str) -> Section {
   parse_section(text)
     else fail mistake("{keyword} needs a section such as [2048:1025,1:4096], counted from 1")

@@ -3,9 +3,10 @@
 import cli
 import io
 import system
+import ./binning { BinRefusal }
 import ./cameras { Camera, NotOnePicture }
 import ./cropping { CropRefusal }
-import ./layouts { Malformed }
+import ./layouts { Binning, Malformed }
 import ./mapping { RawPixel, Unmapped }
 import ./sections { Pixel, Section }
 
@@ -20,6 +21,8 @@ type Command =
   | to_raw(layout: cli.FileOrDash, pixel: Pixel)
   // write the layout of an exposure of just a WINDOW of the detector, such as '[1:512,1:512]'
   | crop(layout: cli.FileOrDash, window: Section)
+  // write the layout of an exposure that combines pixels by FACTORS, such as 2x2
+  | bin(layout: cli.FileOrDash, factors: Binning)
 
 Command is cli.Cli
 
@@ -74,6 +77,10 @@ fn run(command: Command) -> u8 {
       camera = load(file)
       print_exposure(camera, cropping.crop(camera, window))
     }
+    :bin(file, factors) => {
+      camera = load(file)
+      print_exposure(camera, binning.bin(camera, factors))
+    }
   }
 
   0
@@ -92,6 +99,7 @@ fn main() -> u8 {
         complain(2, if bad.line is some(line) { "line {line}: {bad.message}" } else { bad.message })
       NotOnePicture(broken) => complain(1, broken.message())
       Unmapped(reason) => complain(1, reason.message())
+      BinRefusal(reason) => complain(1, reason.message())
       CropRefusal(reason) => complain(1, reason.message())
     }
   }

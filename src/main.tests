@@ -100,3 +100,38 @@ test "crop refuses a bad window, and warns of a lost strip" with scenarios {
     }
   })
 }
+
+test "bin writes a layout, or says why it can't" with scenarios {
+  with_tool(() => {
+    expect run_command("bin camera 2x4") == prints("""
+      picture [1:2048,1:4096]
+      binning 2x4
+      readout left DATASEC=[1:512,1:1024] BIASSEC=[513:528,1:1024] DETSEC=[1:1024,1:4096]
+      readout right DATASEC=[1:512,1:1024] BIASSEC=[513:528,1:1024] DETSEC=[2048:1025,1:4096]
+      """)
+    expect run_command("bin camera 3x1") == stops(
+      1,
+      "that binning would combine pixel 1024,1 of readout left with pixel 1025,1 of readout right",
+    )
+    expect run_command("bin camera 1x3")
+      == stops(1, "the picture's 2048x4096 pixels don't divide into blocks of 1x3")
+    expect run_command("bin camera 0x1").exit_code == 2
+  })
+}
+
+test "after a crop, blocks begin at the window's corner" with scenarios {
+  with_tool(() => {
+    aligned = run_command("crop camera [1019:1027,2:4]").stdout
+    expect run_command("bin - 3x3", input: aligned) == prints("""
+      picture [1019:1027,2:4]
+      binning 3x3
+      readout left DATASEC=[1:2,1:1] BIASSEC=[3:12,1:1] DETSEC=[1019:1024,2:4]
+      readout right DATASEC=[1:1,1:1] BIASSEC=[2:11,1:1] DETSEC=[1027:1025,2:4]
+      """)
+    shifted = run_command("crop camera [1020:1027,1:2]").stdout
+    expect run_command("bin - 2x2", input: shifted) == stops(
+      1,
+      "that binning would combine pixel 1024,1 of readout left with pixel 1025,1 of readout right",
+    )
+  })
+}

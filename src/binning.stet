@@ -1,0 +1,222 @@
+// Works out the strings of an exposure that combines neighboring pixels in blocks, which are laid
+// out from the picture's lowest corner.
+
+import ./axes { Axis }
+import ./cameras { Camera }
+import ./checks { forms_one_picture, is_usable }
+import ./layouts { Binning, Layout, Readout }
+import ./mapping
+import ./sections { Pixel, Position, Section, Span }
+
+pub type BinRefusal =
+  | mixes_readouts(Source, Source)
+  | uneven(picture: Section, current: Binning, factors: Binning)
+
+pub data Source { name: Text, pixel: Pixel }
+
+spec fn share_block(picture: Span, size: Int, a: Int, b: Int) -> Bool {
+  size >= 1 and (a - picture.low()) / size == (b - picture.low()) / size
+}
+
+// Some block of this size has one pixel from this place, and one from elsewhere in the picture.
+spec fn is_mixed(place: Section, picture: Section, width: Int, height: Int) -> Bool {
+  opaque
+  any a: Pixel, b: Pixel {
+    place.has(a)
+      and picture.has(b)
+      and not place.has(b)
+      and share_block(picture.x, width, a.x, b.x)
+      and share_block(picture.y, height, a.y, b.y)
+  }
+}
+
+spec fn is_on_grid(place: Span, picture: Span, size: Position) -> Bool {
+  (place.low() - picture.low()) % size == 0
+    and (place.high() == picture.high() or (place.high() - picture.low() + 1) % size == 0)
+}
+
+// Finds an end of the place that's in the middle of a block, and returns it and its neighbor.
+fn split_end(place: Span, picture: Span, size: Position) -> (Position, Position)? {
+  proved require picture.contains(place)
+  claim (result is none) == is_on_grid(place, picture, size)
+  claim if result is some((a, b)) {
+    place.has(a) and picture.has(b) and not place.has(b) and share_block(picture, size, a, b)
+  }
+
+  claim if result is none {
+    every a: Position, b: Position {
+      if place.has(a) and picture.has(b) and share_block(picture, size, a, b) { place.has(b) }
+    }
+  }
+
+  low = place.low()
+  high = place.high()
+  if (low - picture.low()) % size != 0 { return (low, low - 1) }
+  if high < picture.high() and (high - picture.low() + 1) % size != 0 { return (high, high + 1) }
+  none
+}
+
+// Finds a pixel of the place and a neighbor outside it that would be combined.
+fn mixed_pair(place: Section, picture: Section, block: Binning) -> (Pixel, Pixel)? {
+  proved require picture.contains(place)
+  claim (result is not none) == is_mixed(place, picture, block.x, block.y)
+  claim (result is none)
+    == (is_on_grid(place.x, picture.x, block.x) and is_on_grid(place.y, picture.y, block.y))
+  claim if result is some((a, b)) { picture.has(a) and picture.has(b) }
+
+  x = place.x.low()
+  y = place.y.low()
+  if split_end(place.x, picture.x, block.x) is some((inside, beyond)) {
+    return (Pixel { x: inside, y }, Pixel { x: beyond, y })
+  }
+
+  if split_end(place.y, picture.y, block.y) is some((inside, beyond)) {
+    return (Pixel { x, y: inside }, Pixel { x, y: beyond })
+  }
+
+  none
+}
+
+fn source_of(camera: Camera, pixel: Pixel) -> Source {
+  proved require camera.layout.picture.has(pixel)
+
+  raw = mapping.to_raw(camera, pixel) catch _ { panic("a camera covers its whole picture") }
+  Source { name: camera.layout.readouts[raw.readout].name, pixel }
+}
+
+// Where a raw span ends up. Raw blocks line up with the data, and a block that's only partly in the
+// span is left out of it, so a strip never takes in other pixels.
+fn whole_blocks(span: Span, data_span: Span, factor: Position) -> Span? {
+  unused = (data_span.low() - 1) % factor
+  before = (span.low() - 1 - unused).ceil_div(factor)
+  end = (span.high() - unused).floor_div(factor)
+  if before < end { span.with_ends(before + 1, end) } else { none }
+}
+
+// The new axis has the same place, and each run of `factor` raw positions has become one.
+spec fn is_binned_axis(new: Axis, axis: Axis, factor: Position) -> Bool {
+  opaque
+  new.place == axis.place and every raw: Position, detector: Position {
+    if axis.shows(raw, detector) {
+      new.shows(new.data_span.low() + (raw - axis.data_span.low()) / factor, detector)
+    }
+  }
+}
+
+// Returns the new axis, and what's left of the strip along it.
+fn bin_axis(axis: Axis, strip: Span?, factor: Position) -> (Axis, Span?) {
+  proved require axis.fits() and axis.place.size() % (axis.factor * factor) == 0
+  claim result.0.fits() and result.0.factor == axis.factor * factor and result.0.place == axis.place
+  claim is_binned_axis(result.0, axis, factor)
+  claim if result.1 is some(binned) {
+    strip is some(span) and (span.meets(axis.data_span) or not binned.meets(result.0.data_span))
+  }
+
+  before = (axis.data_span.low() - 1) / factor
+  size = axis.place.size() / (axis.factor * factor)
+  prove axis.data_span.size() == size * factor
+  binned = Axis {
+    data_span: axis.data_span.with_ends(before + 1, before + size),
+    place: axis.place,
+    factor: axis.factor * factor,
+  }
+
+  (binned, if strip is some(span) { whole_blocks(span, axis.data_span, factor) } else { none })
+}
+
+spec fn is_binned(
+  new: Readout,
+  block: Binning,
+  readout: Readout,
+  current: Binning,
+  factors: Binning,
+) -> Bool {
+  opaque
+  new.name == readout.name
+    and is_binned_axis(new.x_axis(block), readout.x_axis(current), factors.x)
+    and is_binned_axis(new.y_axis(block), readout.y_axis(current), factors.y)
+}
+
+fn bin_readout(readout: Readout, current: Binning, factors: Binning, block: Binning) -> Readout {
+  proved require is_usable(readout, current)
+  proved require block.x == current.x * factors.x and block.y == current.y * factors.y
+  proved require is_even(readout.place, block)
+  claim is_usable(result, block) and result.place == readout.place
+  claim is_binned(result, block, readout, current, factors)
+
+  (x, strip_x) = bin_axis(readout.x_axis(current), readout.strip?.x, factors.x)
+  (y, strip_y) = bin_axis(readout.y_axis(current), readout.strip?.y, factors.y)
+  layouts.readout_from_axes(readout.name, x, y, strip_x, strip_y)
+}
+
+fn is_even(section: Section, block: Binning) -> Bool {
+  section.x.size() % block.x == 0 and section.y.size() % block.y == 0
+}
+
+fn bin_layout(layout: Layout, factors: Binning, block: Binning) -> Layout {
+  proved require forms_one_picture(layout)
+  proved require block.x == layout.binning.x * factors.x and block.y == layout.binning.y * factors.y
+  proved require every readout in layout.readouts { is_even(readout.place, block) }
+  claim forms_one_picture(result)
+  claim result.picture == layout.picture and result.binning == block
+  claim result.readouts.size == layout.readouts.size
+  claim every i in 0..layout.readouts.size {
+    is_binned(result.readouts[i], block, layout.readouts[i], layout.binning, factors)
+  }
+
+  readouts = layout.readouts.map(readout => bin_readout(readout, layout.binning, factors, block))
+  prove every i in 0..readouts.size { readouts[i].place == layout.readouts[i].place }
+  Layout { picture: layout.picture, binning: block, readouts }
+}
+
+// The factors apply to the pixels that the camera has now, which may be binned already.
+pub fn bin(camera: Camera, factors: Binning) -> Camera {
+  spec before = camera.layout
+  spec width = before.binning.x * factors.x
+  spec height = before.binning.y * factors.y
+  claim succeeds
+    == (before.picture.x.size() % width == 0
+      and before.picture.y.size() % height == 0
+      and every readout in before.readouts {
+        not is_mixed(readout.place, before.picture, width, height)
+      })
+
+  claim if succeeds {
+    after = result.layout
+    after.picture == before.picture
+      and after.binning.x == width
+      and after.binning.y == height
+      and after.readouts.size == before.readouts.size
+      and every i in 0..before.readouts.size {
+        is_binned(after.readouts[i], after.binning, before.readouts[i], before.binning, factors)
+      }
+  }
+
+  layout = camera.layout
+  uneven = BinRefusal.uneven(layout.picture, layout.binning, factors)
+
+  // A block that's too large to count is larger than any picture.
+  block = Binning {
+    x: layout.binning.x.checked_mul(factors.x) else fail uneven,
+    y: layout.binning.y.checked_mul(factors.y) else fail uneven,
+  }
+
+  for readout in layout.readouts {
+    if mixed_pair(readout.place, layout.picture, block) is some((inside, beyond)) {
+      fail BinRefusal.mixes_readouts(source_of(camera, inside), source_of(camera, beyond))
+    }
+  }
+
+  if not is_even(layout.picture, block) { fail uneven }
+  cameras.from_sound(bin_layout(layout, factors, block))
+}
+
+pub fn BinRefusal.message(self) -> Text {
+  match self {
+    :mixes_readouts(a, b) => "that binning would combine pixel {a.pixel} of readout {a.name} "
+      + "with pixel {b.pixel} of readout {b.name}"
+    :uneven(picture, current, factors) =>
+      "the picture's {picture.x.size() / current.x}x{picture.y.size() / current.y} pixels "
+        + "don't divide into blocks of {factors}"
+  }
+}
