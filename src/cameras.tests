@@ -1,0 +1,172 @@
+// Compares the strings with a model that keeps every raw pixel, and crops and bins those by hand.
+import ./binning
+import ./cropping
+import ./layouts { Binning }
+import ./mapping { RawPixel }
+import ./sections { Pixel, Section, Span }
+
+// What a raw column or row holds: the light of some detector positions, part of a strip, or
+// neither.
+type Line { light: List<Int> = [], is_strip: Bool = false }
+type RawImage { name: Text, columns: List<Line>, rows: List<Line> }
+
+type Length = Int where 1 <= it <= 3
+type Margin = Int where 0 <= it <= 3
+type Wiring { prescan: Margin, overscan: Length, is_data_backward: Bool, is_place_backward: Bool }
+
+// `strip_start` makes the strip leave out its first rows, so that it can be cropped away.
+type Chip { across: Wiring, up: Wiring, strip_start: Margin }
+type Step = crop(left: Margin, right: Margin, bottom: Margin, top: Margin) | bin(Length, Length)
+
+fn range_text(low: Int, high: Int, is_backward: Bool) -> Text {
+  if is_backward { "{high}:{low}" } else { "{low}:{high}" }
+}
+
+// Returns the data's range, the place's range and the raw lines.
+fn wire(wiring: Wiring, before: Int, size: Int) -> (Text, Text, List<Line>) {
+  var lit = List.filled_by(size, i => Line { light: [before + i + 1] })
+  if wiring.is_data_backward != wiring.is_place_backward { lit.reverse() }
+  (
+    range_text(wiring.prescan + 1, wiring.prescan + size, wiring.is_data_backward),
+    range_text(before + 1, before + size, wiring.is_place_backward),
+    List.filled(wiring.prescan, Line {}) + lit + List.filled(wiring.overscan, Line {}),
+  )
+}
+
+// Four chips, two by two.
+fn build(chips: [Chip; 4], widths: [Int; 2], heights: [Int; 2]) -> (Text, List<RawImage>) {
+  var text = "", images = List<RawImage>()
+  for i, chip in chips {
+    (data_x, place_x, columns) = wire(chip.across, i % 2 * widths[0], widths[i % 2])
+    (data_y, place_y, rows) = wire(chip.up, i / 2 * heights[0], heights[i / 2])
+    var image = RawImage { name: "r{i}", columns, rows }
+    left = image.columns.size - chip.across.overscan
+    bottom = min(chip.strip_start, image.rows.size - 1)
+    for x in left..image.columns.size { image.columns[x].is_strip = true }
+    for y in bottom..image.rows.size { image.rows[y].is_strip = true }
+    strip = "[{left + 1}:{image.columns.size},{bottom + 1}:{image.rows.size}]"
+    text.add(
+      "readout r{i} DATASEC=[{data_x},{data_y}] BIASSEC={strip} DETSEC=[{place_x},{place_y}]\n"
+    )
+    images.push(image)
+  }
+
+  (text, images)
+}
+
+fn is_lit(line: Line) -> Bool { not line.light.is_empty() }
+
+// Returns false if a line is only partly in the window.
+fn crop_lines(edit lines: List<Line>, low: Int, high: Int) -> Bool {
+  lines.retain(line => not is_lit(line) or line.light.any(at => low <= at <= high))
+  lines.all(line => line.light.all(at => low <= at <= high))
+}
+
+// Returns false if the data doesn't make whole blocks.
+fn bin_lines(edit lines: List<Line>, factor: Int) -> Bool {
+  if lines.count(is_lit) % factor != 0 { return false }
+  first_lit = lines.find_where(is_lit) else panic("a raw image has data")
+  var combined = List<Line>()
+  for block in lines[first_lit % factor..].chunks(factor) {
+    if block.size < factor { break }
+    combined.push(Line {
+      light: block.flat_map(line => line.light).sorted(),
+      is_strip: block.all(line => line.is_strip),
+    })
+  }
+
+  lines = combined
+  true
+}
+
+fn model_crop(take images: List<RawImage>, window: Section) -> List<RawImage>? {
+  var kept = List<RawImage>()
+  for original in images {
+    var image = original
+    has_whole_columns = crop_lines(edit image.columns, window.x.first, window.x.last)
+    has_whole_rows = crop_lines(edit image.rows, window.y.first, window.y.last)
+    if not image.columns.any(is_lit) or not image.rows.any(is_lit) { continue }
+    if not has_whole_columns or not has_whole_rows { return none }
+    kept.push(image)
+  }
+
+  kept
+}
+
+fn model_bin(images: [RawImage], x: Int, y: Int) -> List<RawImage>? {
+  var binned = copy images
+  for edit image in binned {
+    if not bin_lines(edit image.columns, x) or not bin_lines(edit image.rows, y) { return none }
+  }
+
+  binned
+}
+
+// Goes by the written text, since that's what a user gets.
+fn expect_same(written: Str, images: [RawImage]) {
+  camera = assemble(layouts.parse(written))
+  expect camera.layout.readouts.map(readout => readout.name) == images.map(image => image.name)
+  for readout, image in images {
+    // One line more on each axis shows that no section runs past the raw image.
+    for x, column in image.columns + [Line {}] {
+      for y, row in image.rows + [Line {}] {
+        expect_pixel(camera, RawPixel { readout, pixel: Pixel { x: x + 1, y: y + 1 } }, column, row)
+      }
+    }
+  }
+}
+
+fn expect_pixel(camera: Camera, raw: RawPixel, column: Line, row: Line) {
+  if column.is_strip and row.is_strip {
+    expect mapping.to_detector(camera, raw) fails :on_strip(_)
+  } else if is_lit(column) and is_lit(row) {
+    expect "{mapping.to_detector(camera, raw)}"
+      == "[{column.light[0]}:{column.light[column.light.size - 1]},{row.light[0]}:{row.light[row.light.size - 1]}]"
+    for x in column.light {
+      for y in row.light { expect mapping.to_raw(camera, Pixel { x, y }) == raw }
+    }
+  } else {
+    expect mapping.to_detector(camera, raw) fails :not_data(_, _)
+  }
+}
+
+fn trimmed(span: Span, low: Int, high: Int) -> Span {
+  if low + high < span.size() {
+    Span { first: span.first + low, last: span.last - high }
+  } else {
+    span
+  }
+}
+
+test "any crops and binnings agree with doing them to every pixel" (
+  chips: [Chip; 4],
+  sizes: [Length; 4],
+  scale: Length,
+  steps: [Step],
+) {
+  // A common scale lets more binnings succeed.
+  (text, start) =
+    build(chips, [sizes[0] * scale, sizes[1] * scale], [sizes[2] * scale, sizes[3] * scale])
+  var camera = assemble(layouts.parse(text)), images = start
+  expect_same(text, images)
+  for step in steps {
+    var exposure: Camera? = none, expected: List<RawImage>? = none
+    match step {
+      :crop(left, right, bottom, top) => {
+        picture = camera.layout.picture
+        window = Section { x: trimmed(picture.x, left, right), y: trimmed(picture.y, bottom, top) }
+        exposure = some(cropping.crop(camera, window)) catch _ { none }
+        expected = model_crop(images, window)
+      }
+      :bin(x, y) => {
+        exposure = some(binning.bin(camera, Binning { x, y })) catch _ { none }
+        expected = model_bin(images, x, y)
+      }
+    }
+
+    expect (exposure is none) == (expected is none)
+    camera = exposure else continue
+    images = expected else continue
+    expect_same(camera.layout.written(), images)
+  }
+}
