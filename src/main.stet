@@ -1,5 +1,7 @@
 // Exits with 1 if the answer is no, and with 2 if the question couldn't be read.
 
+must only panic explicitly
+
 import cli
 import io
 import system
