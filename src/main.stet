@@ -1,4 +1,4 @@
-// Exits with 1 if the answer is no, and with 2 if the question couldn't be read.
+// Exits with 1 if the answer is no, and with 2 if input couldn't be read or output was lost.
 
 must only panic explicitly
 
@@ -19,14 +19,17 @@ type Command =
   | check(layout: cli.FileOrDash)  // list gaps, overlaps and pieces that don't fit
   // find where raw pixel X,Y lands
   | to_detector(layout: cli.FileOrDash, readout: Text, pixel: Pixel)
-  // find the readout and raw pixel for detector pixel X,Y
+  // find where detector pixel X,Y was read
   | to_raw(layout: cli.FileOrDash, pixel: Pixel)
-  // write the layout of an exposure of just a WINDOW of the detector, such as '[1:512,1:512]'
+  // write new strings for a window, such as '[1:512,1:512]'
   | crop(layout: cli.FileOrDash, window: Section)
-  // write the layout of an exposure that combines pixels by FACTORS, such as 2x2
+  // write new strings for a binning, such as 2x2
   | bin(layout: cli.FileOrDash, factors: Binning)
 
 Command is cli.Cli
+
+// Unlike Console.print, this fails if the output is lost.
+fn print(lines: Str) { io.with_stdout(add => add("{lines}\n")) }
 
 fn load(file: cli.FileOrDash) -> Camera {
   contents = io.reader_or_stdin(file.path()).read_all()
@@ -36,13 +39,13 @@ fn load(file: cli.FileOrDash) -> Camera {
 
 fn check(file: cli.FileOrDash) -> u8 {
   camera = load(file) catch NotOnePicture(e) {
-    for problem in e.problems { Console.print(problem.message()) }
+    print(e.problems.map(problem => problem.message()).join("\n"))
     return 1
   }
 
   layout = camera.layout
   count = layout.readouts.size.with_noun("readout", "readouts")
-  Console.print("ok: one picture of {layout.picture} from {count}, binned {layout.binning}")
+  print("ok: one picture of {layout.picture} from {count}, binned {layout.binning}")
   0
 }
 
@@ -51,15 +54,15 @@ fn print_detector_pixel(camera: Camera, name: Str, pixel: Pixel) {
   readout = mapping.find_readout(camera, name)
   block = mapping.to_detector(camera, RawPixel { readout, pixel })
   if camera.layout.binning == layouts.unbinned {
-    Console.print("{Pixel { x: block.x.first, y: block.y.first }}")
+    print("{Pixel { x: block.x.first, y: block.y.first }}")
   } else {
-    Console.print("{block}")
+    print("{block}")
   }
 }
 
 fn print_raw_pixel(camera: Camera, pixel: Pixel) {
   raw = mapping.to_raw(camera, pixel)
-  Console.print("{camera.layout.readouts[raw.readout].name} {raw.pixel}")
+  print("{camera.layout.readouts[raw.readout].name} {raw.pixel}")
 }
 
 fn print_exposure(camera: Camera, exposure: Camera) {
@@ -67,7 +70,7 @@ fn print_exposure(camera: Camera, exposure: Camera) {
     io.print_error("sections: warning: nothing is left of readout {name}'s calibration strip")
   }
 
-  io.with_stdout(add => add(exposure.layout.written()))
+  print(exposure.layout.written().trim_end())
 }
 
 fn run(command: Command) -> u8 {

@@ -1,0 +1,27 @@
+#!/bin/sh
+# Runs each command on 10,000 readouts. The largest real camera has about 3,000.
+set -eu
+
+# The readouts are listed in a scattered order, which leaves the gap search the most to track.
+awk 'BEGIN {
+  for (i = 0; i < 10000; i++) {
+    n = i * 3571 % 10000; x = n % 100 * 512; y = int(n / 100) * 2000
+    printf "readout r%d DATASEC=[11:522,1:2000] BIASSEC=[523:576,1:2000] DETSEC=[%d:%d,%d:%d]\n",
+      n, x + 512, x + 1, y + 1, y + 2000
+  }
+}' > camera
+
+start=$(date +%s)
+"$PROGRAM" check camera | grep -qF 'one picture of [1:51200,1:200000] from 10,000 readouts'
+[ "$("$PROGRAM" to-raw camera 51200,200000)" = 'r9999 11,2000' ]
+[ "$("$PROGRAM" to-detector camera r9999 11,2000)" = '51200,200000' ]
+"$PROGRAM" crop camera '[5:51196,5:199996]' | "$PROGRAM" bin - 4x4 > exposure
+[ "$(grep -c '^readout' exposure)" = 10000 ]
+
+grep -v '^readout r101 ' camera > missing
+[ "$("$PROGRAM" check missing)" = 'gap: no readout covers [513:1024,2001:4000]' ]
+
+# When every readout has the same place, the report has a line for each, and not for each pair.
+sed 's/DETSEC=.*/DETSEC=[1:512,1:2000]/' camera > piled
+[ "$("$PROGRAM" check piled | grep -c '^overlap')" = 9999 ]
+echo "10,000 readouts took $(( $(date +%s) - start )) s"
