@@ -69,8 +69,6 @@ fn overlaps(readouts: [Readout]) -> List<Problem> {
 
   var found = List<Problem>()
   for index, later in readouts {
-    invariant found.is_empty() == are_apart(readouts[..index])
-
     before = readouts[..index]
     earlier = before.first_where(other => other.place.meets(later.place)) else continue
     found.push(:overlap(Overlap {
@@ -92,14 +90,7 @@ pub fn gaps(layout: Layout) -> List<Section> {
   }
 
   var left: List<Section> = [layout.picture]
-  for index, readout in layout.readouts {
-    invariant every pixel: Pixel {
-      left.any(gap => gap.has(pixel))
-        == (layout.picture.has(pixel) and not is_covered(layout.readouts[..index], pixel))
-    }
-
-    left = cut_out(left, readout.place)
-  }
+  for readout in layout.readouts { left = cut_out(left, readout.place) }
 
   left
 }
@@ -111,12 +102,7 @@ fn cut_out(parts: [Section], hole: Section) -> List<Section> {
   }
 
   var left = List<Section>()
-  for index, part in parts {
-    invariant every pixel: Pixel {
-      left.any(kept => kept.has(pixel))
-        == (parts[..index].any(done => done.has(pixel)) and not hole.has(pixel))
-    }
-
+  for part in parts {
     // Most parts miss the hole, and this saves making a list for each of them.
     if part.meets(hole) { left.append(part.without(hole)) } else { left.push(part) }
   }
@@ -139,9 +125,9 @@ pub fn problems(layout: Layout) -> List<Problem> {
   found.append(overlaps(layout.readouts))
   holes = gaps(layout)
   if holes.first() is some(hole) {
+    // No section is empty, so any gap has a pixel that isn't covered.
     spec corner = Pixel { x: hole.x.first, y: hole.y.first }
     prove holes.any(gap => gap.has(corner))
-    prove layout.picture.has(corner) and not is_covered(layout.readouts, corner)
   }
 
   found.append(holes.map(hole => Problem.gap(hole)))

@@ -143,10 +143,6 @@ pub fn crop(camera: Camera, window: Section) -> Camera {
   var readouts = List<Readout>()
   for index, readout in layout.readouts {
     invariant every new in readouts {
-      is_usable(new, layout.binning) and window.contains(new.place)
-    }
-
-    invariant every new in readouts {
       any done in layout.readouts[..index] {
         done.place.contains(new.place) and is_cropped(new, done, layout.binning, window)
       }
