@@ -11,3 +11,18 @@
 3. Calibration strips never appear in the assembled picture.
 4. A binning that would combine pixels from two readouts is refused.
 5. Cropping or binning never moves or mirrors the sky: the new strings form one picture, with each pixel where it was on the detector.
+
+## Other rules
+- Every command but `check` refuses a layout that fails the check.
+- A readout's name is one word with no `=`, `#` or control character, and no two are the same.
+- If both DATASEC and DETSEC run backward along an axis, the flips cancel. New strings keep each range's direction.
+- A gap that isn't a rectangle is listed as several, and one that is may be too.
+- A readout that overlaps several earlier ones gets one line, which names the first and counts the rest.
+- In a binned layout, `to-detector` prints the section of the detector that the raw pixel covers.
+- A crop's window is in unbinned detector pixels. It's refused if it runs backward, leaves the picture or splits a binned pixel.
+- A crop leaves out the readouts that the window misses. In the others, raw columns and rows that aren't data, such as a prescan, are kept.
+- Blocks of binned pixels begin at the picture's lowest corner, which after a crop is the window's.
+- A binning that leaves pixels over at the picture's edge is refused, so crop first.
+- Binning a binned layout multiplies the factors.
+- In a raw image, blocks line up with the data, and a strip keeps only the blocks that are wholly inside it.
+- If a crop or a binning leaves nothing of a strip, the readout is written without BIASSEC, with a warning on standard error.
