@@ -1,21 +1,31 @@
 // Compares the strings with a model that keeps every raw pixel, and crops and bins those by hand.
 import ./binning
 import ./cropping
-import ./layouts { Binning }
+import ./layouts { Binning, Readout }
 import ./mapping { RawPixel }
 import ./sections { Pixel, Section, Span }
 
 // What a raw column or row holds: the light of some detector positions, part of a strip, or
 // neither.
 type Line { light: List<Int> = [], is_strip: Bool = false }
-type RawImage { name: Text, columns: List<Line>, rows: List<Line> }
+type RawImage { name: Text, columns: List<Line>, rows: List<Line>, chip: Chip }
 
 type Length = Int where 1 <= it <= 3
 type Margin = Int where 0 <= it <= 3
-type Wiring { prescan: Margin, overscan: Length, is_data_backward: Bool, is_place_backward: Bool }
 
-// `strip_start` makes the strip leave out its first rows, so that it can be cropped away.
-type Chip { across: Wiring, up: Wiring, strip_start: Margin }
+// Two of the largest blocks fit, so a strip can keep a direction.
+type Scan = Int where 0 <= it <= 6
+type Wiring { prescan: Scan, overscan: Scan, is_data_backward: Bool, is_place_backward: Bool }
+
+// Which of the lines that are open to a strip it takes, along one axis. Any run of them can be had.
+type Inset = Int where 0 <= it <= 20
+type Reach { low: Inset, high: Inset, is_backward: Bool }
+
+// A chip has no strip if there's no prescan or overscan on that side of its data.
+type Side = left | right | below | above
+type Strip { side: Side, across: Reach, up: Reach }
+
+type Chip { across: Wiring, up: Wiring, strip: Strip }
 type Step = crop(left: Margin, right: Margin, bottom: Margin, top: Margin) | bin(Length, Length)
 
 fn range_text(low: Int, high: Int, is_backward: Bool) -> Text {
@@ -33,25 +43,48 @@ fn wire(wiring: Wiring, before: Int, size: Int) -> (Text, Text, List<Line>) {
   )
 }
 
+// Marks some of `lines[start..end]` as a strip, and returns their range.
+fn mark_strip(edit lines: List<Line>, start: Int, end: Int, reach: Reach) -> Text? {
+  if start == end { return none }
+  low = start + reach.low % (end - start)
+  high = end - reach.high % (end - low)
+  for at in low..high { lines[at].is_strip = true }
+  range_text(low + 1, high, reach.is_backward)
+}
+
+fn add_strip(edit image: RawImage) -> Text? {
+  chip = image.chip
+  (width, height) = (image.columns.size, image.rows.size)
+  (left, right, bottom, top) = match chip.strip.side {
+    :left => (0, chip.across.prescan, 0, height)
+    :right => (width - chip.across.overscan, width, 0, height)
+    :below => (0, width, 0, chip.up.prescan)
+    :above => (0, width, height - chip.up.overscan, height)
+  }
+
+  x = try mark_strip(edit image.columns, left, right, chip.strip.across)
+  y = try mark_strip(edit image.rows, bottom, top, chip.strip.up)
+  "[{x},{y}]"
+}
+
 // Four chips, two by two.
 fn build(chips: [Chip; 4], widths: [Int; 2], heights: [Int; 2]) -> (Text, List<RawImage>) {
   var text = "", images = List<RawImage>()
   for i, chip in chips {
     (data_x, place_x, columns) = wire(chip.across, i % 2 * widths[0], widths[i % 2])
     (data_y, place_y, rows) = wire(chip.up, i / 2 * heights[0], heights[i / 2])
-    var image = RawImage { name: "r{i}", columns, rows }
-    left = image.columns.size - chip.across.overscan
-    bottom = min(chip.strip_start, image.rows.size - 1)
-    for x in left..image.columns.size { image.columns[x].is_strip = true }
-    for y in bottom..image.rows.size { image.rows[y].is_strip = true }
-    strip = "[{left + 1}:{image.columns.size},{bottom + 1}:{image.rows.size}]"
-    text.add(
-      "readout r{i} DATASEC=[{data_x},{data_y}] BIASSEC={strip} DETSEC=[{place_x},{place_y}]\n"
-    )
+    var image = RawImage { name: "r{i}", columns, rows, chip }
+    text.add("readout r{i} DATASEC=[{data_x},{data_y}] DETSEC=[{place_x},{place_y}]")
+    if add_strip(edit image) is some(strip) { text.add(" BIASSEC={strip}") }
+    text.add("\n")
     images.push(image)
   }
 
   (text, images)
+}
+
+fn has_strip(image: RawImage) -> Bool {
+  image.columns.any(line => line.is_strip) and image.rows.any(line => line.is_strip)
 }
 
 fn is_lit(line: Line) -> Bool { not line.light.is_empty() }
@@ -102,11 +135,19 @@ fn model_bin(images: [RawImage], x: Int, y: Int) -> List<RawImage>? {
   binned
 }
 
+fn model_lost_strips(before: [RawImage], after: [RawImage]) -> List<Text> {
+  before
+    .filter(was => has_strip(was) and after.any(now => now.name == was.name and not has_strip(now)))
+    .map(was => was.name)
+}
+
 // Goes by the written text, since that's what a user gets.
 fn expect_same(written: Str, images: [RawImage]) {
   camera = assemble(layouts.parse(written))
   expect camera.layout.readouts.map(readout => readout.name) == images.map(image => image.name)
   for readout, image in images {
+    expect_directions(camera.layout.readouts[readout], image.chip)
+
     // One line more on each axis shows that no section runs past the raw image.
     for x, column in image.columns + [Line {}] {
       for y, row in image.rows + [Line {}] {
@@ -114,6 +155,22 @@ fn expect_same(written: Str, images: [RawImage]) {
       }
     }
   }
+}
+
+fn expect_directions(readout: Readout, chip: Chip) {
+  expect_direction(readout.data_section.x, chip.across.is_data_backward)
+  expect_direction(readout.data_section.y, chip.up.is_data_backward)
+  expect_direction(readout.place.x, chip.across.is_place_backward)
+  expect_direction(readout.place.y, chip.up.is_place_backward)
+  if readout.strip is some(strip) {
+    expect_direction(strip.x, chip.strip.across.is_backward)
+    expect_direction(strip.y, chip.strip.up.is_backward)
+  }
+}
+
+// A range of one pixel has no direction.
+fn expect_direction(span: Span, is_backward: Bool) {
+  expect if is_backward { span.first >= span.last } else { span.first <= span.last }
 }
 
 fn expect_pixel(camera: Camera, raw: RawPixel, column: Line, row: Line) {
@@ -144,6 +201,8 @@ test "any crops and binnings agree with doing them to every pixel" (
   scale: Length,
   steps: [Step],
 ) {
+  set_time_limit(120s)
+
   // A common scale lets more binnings succeed.
   (text, start) =
     build(chips, [sizes[0] * scale, sizes[1] * scale], [sizes[2] * scale, sizes[3] * scale])
@@ -165,8 +224,11 @@ test "any crops and binnings agree with doing them to every pixel" (
     }
 
     expect (exposure is none) == (expected is none)
-    camera = exposure else continue
-    images = expected else continue
+    next = exposure else continue
+    next_images = expected else continue
+    expect next.lost_strips(camera) == model_lost_strips(images, next_images)
+    camera = next
+    images = next_images
     expect_same(camera.layout.written(), images)
   }
 }
