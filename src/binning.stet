@@ -108,6 +108,8 @@ fn bin_axis(axis: Axis, strip: Span?, factor: Position) -> (Axis, Span?) {
   proved require axis.fits() and axis.place.size() % (axis.factor * factor) == 0
   claim result.0.fits() and result.0.factor == axis.factor * factor and result.0.place == axis.place
   claim is_binned_axis(result.0, axis, factor)
+  claim result.0.data_span.runs_like(axis.data_span)
+  claim if result.1 is some(binned) { strip is some(span) and binned.runs_like(span) }
   claim if result.1 is some(binned) {
     strip is some(span) and (span.meets(axis.data_span) or not binned.meets(result.0.data_span))
   }
@@ -133,6 +135,7 @@ spec fn is_binned(
 ) -> Bool {
   opaque
   new.name == readout.name
+    and new.keeps_directions(readout)
     and is_binned_axis(new.x_axis(block), readout.x_axis(current), factors.x)
     and is_binned_axis(new.y_axis(block), readout.y_axis(current), factors.y)
 }

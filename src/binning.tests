@@ -14,6 +14,11 @@ test "raw blocks line up with the data, and a strip keeps only its whole blocks"
     == "binning 4x1\nreadout a DATASEC=[1:2,1:1] DETSEC=[1:8,1:1]"
 }
 
+test "a backward strip stays backward" {
+  expect binned("readout a DATASEC=[1:4,1:2] BIASSEC=[8:5,1:2] DETSEC=[1:4,1:2]", 2, 1)
+    == "binning 2x1\nreadout a DATASEC=[1:2,1:2] BIASSEC=[4:3,1:2] DETSEC=[1:4,1:2]"
+}
+
 test "binning a binned camera multiplies the factors" {
   expect binned("binning 2x1\nreadout a DATASEC=[1:6,1:2] DETSEC=[1:12,1:2]", 3, 2)
     == "binning 6x2\nreadout a DATASEC=[1:2,1:1] DETSEC=[1:12,1:2]"

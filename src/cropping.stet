@@ -63,6 +63,8 @@ fn crop_axis(axis: Axis, strip: Span?, window: Span) -> (Axis, Span?) {
   proved require axis.fits() and axis.place.meets(window) and not splits_pixel(axis, window)
   claim result.0.fits() and result.0.factor == axis.factor
   claim is_cropped_axis(result.0, axis, window)
+  claim result.0.data_span.runs_like(axis.data_span) and result.0.place.runs_like(axis.place)
+  claim if result.1 is some(moved) { strip is some(span) and moved.runs_like(span) }
   claim if result.1 is some(moved) {
     strip is some(span) and (span.meets(axis.data_span) or not moved.meets(result.0.data_span))
   }
@@ -97,6 +99,7 @@ fn splits_pixels(readout: Readout, binning: Binning, window: Section) -> Bool {
 spec fn is_cropped(new: Readout, readout: Readout, binning: Binning, window: Section) -> Bool {
   opaque
   new.name == readout.name
+    and new.keeps_directions(readout)
     and readout.place.meets(window)
     and is_cropped_axis(new.x_axis(binning), readout.x_axis(binning), window.x)
     and is_cropped_axis(new.y_axis(binning), readout.y_axis(binning), window.y)

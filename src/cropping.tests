@@ -22,6 +22,11 @@ test "a flipped readout keeps the strip's rows that lie beside its data" {
   expect cropped(flipped, "[1:4,1:3]") == "readout a DATASEC=[1:4,1:3] DETSEC=[1:4,3:1]"
 }
 
+test "backward data stays backward, and doesn't hand its flip to the place" {
+  expect cropped("readout a DATASEC=[4:1,1:2] DETSEC=[1:4,1:2]", "[2:3,1:2]")
+    == "readout a DATASEC=[2:1,1:2] DETSEC=[2:3,1:2]"
+}
+
 test "a binned camera is only cropped between its pixels" {
   binned = "binning 2x3\nreadout a DATASEC=[1:4,1:3] DETSEC=[8:1,1:9]"
   expect cropped(binned, "[3:6,4:9]") == "readout a DATASEC=[1:2,1:2] DETSEC=[6:3,4:9]"

@@ -50,6 +50,13 @@ pub spec fn Readout.shows(self, binning: Binning, raw: Pixel, detector: Pixel) -
   @x_axis(binning).shows(raw.x, detector.x) and @y_axis(binning).shows(raw.y, detector.y)
 }
 
+// Each range runs the way that it did in the original.
+pub spec fn Readout.keeps_directions(self, original: Readout) -> Bool {
+  @data_section.runs_like(original.data_section)
+    and @place.runs_like(original.place)
+    and if @strip is some(strip) { original.strip is some(was) and strip.runs_like(was) }
+}
+
 pub data Malformed { line: Int?, message: Text }
 
 // A mistake in one line, whose number isn't known yet.

@@ -17,6 +17,15 @@ pub fn Span.has(self, position: Int) -> Bool { @low() <= position <= @high() }
 
 pub fn Span.forward(self) -> Span { Span { first: @low(), last: @high() } }
 
+// This span doesn't run against the other. A span of one position has no direction of its own.
+pub spec fn Span.runs_like(self, other: Span) -> Bool {
+  if other.first > other.last { @first >= @last } else { @first <= @last }
+}
+
+pub spec fn Section.runs_like(self, other: Section) -> Bool {
+  @x.runs_like(other.x) and @y.runs_like(other.y)
+}
+
 // The positions from low to high, in this span's direction.
 pub fn Span.with_ends(self, low: Position, high: Position) -> Span {
   require low <= high
