@@ -40,22 +40,41 @@ fn splits_pixel(axis: Axis, window: Span) -> Bool {
     or (axis.place.high() - kept.high()) % axis.factor != 0
 }
 
+// The raw position that this one of the new axis had before the crop. What comes before the data
+// stays put, the data moves down by what's skipped below it, and the rest by all that's skipped.
+spec fn origin(new: Axis, axis: Axis, position: Int) -> Int {
+  if position < new.data_span.low() { return position }
+  if position > new.data_span.high() {
+    return position + axis.data_span.size() - new.data_span.size()
+  }
+
+  position + skipped_below(new, axis)
+}
+
+spec fn skipped_below(new: Axis, axis: Axis) -> Int {
+  if axis.is_flipped() {
+    (axis.place.high() - new.place.high()) / axis.factor
+  } else {
+    (new.place.low() - axis.place.low()) / axis.factor
+  }
+}
+
 // The new axis shows just the part of the place that's in the window, and each detector position
 // has the raw position that it had, less those that were skipped below it.
 spec fn is_cropped_axis(new: Axis, axis: Axis, window: Span) -> Bool {
   opaque
-  kept = axis.place.common(window)
-  skipped = if axis.is_flipped() {
-    axis.place.high() - kept.high()
-  } else {
-    kept.low() - axis.place.low()
-  }
-
-  new.place.forward() == kept and every raw: Position, detector: Position {
-    if axis.shows(raw, detector) and window.has(detector) {
-      new.shows(raw - skipped / axis.factor, detector)
+  new.place.forward() == axis.place.common(window)
+    and new.data_span.low() == axis.data_span.low()
+    and every raw: Position, detector: Position {
+      if axis.shows(raw, detector) and window.has(detector) {
+        new.shows(raw - skipped_below(new, axis), detector)
+      }
     }
-  }
+}
+
+// This raw position of the new axis was in the span before the crop.
+spec fn comes_from(span: Span, new: Axis, axis: Axis, position: Int) -> Bool {
+  span.low() <= origin(new, axis, position) <= span.high()
 }
 
 // Returns the new axis, and what's left of the strip along it.
@@ -67,6 +86,11 @@ fn crop_axis(axis: Axis, strip: Span?, window: Span) -> (Axis, Span?) {
   claim if result.1 is some(moved) { strip is some(span) and moved.runs_like(span) }
   claim if result.1 is some(moved) {
     strip is some(span) and (span.meets(axis.data_span) or not moved.meets(result.0.data_span))
+  }
+
+  claim every position: Position {
+    (result.1 is some(moved) and moved.has(position))
+      == (strip is some(span) and comes_from(span, result.0, axis, position))
   }
 
   kept = axis.place.common(window)
@@ -96,10 +120,22 @@ fn splits_pixels(readout: Readout, binning: Binning, window: Section) -> Bool {
       or splits_pixel(readout.y_axis(binning), window.y))
 }
 
+// The new strip has every pixel of the old strip that's still read, and no other.
+spec fn is_cropped_strip(new: Readout, readout: Readout, binning: Binning) -> Bool {
+  opaque
+  every pixel: Pixel {
+    new.is_on_strip(pixel)
+      == (readout.strip is some(strip)
+        and comes_from(strip.x, new.x_axis(binning), readout.x_axis(binning), pixel.x)
+        and comes_from(strip.y, new.y_axis(binning), readout.y_axis(binning), pixel.y))
+  }
+}
+
 spec fn is_cropped(new: Readout, readout: Readout, binning: Binning, window: Section) -> Bool {
   opaque
   new.name == readout.name
     and new.keeps_directions(readout)
+    and is_cropped_strip(new, readout, binning)
     and readout.place.meets(window)
     and is_cropped_axis(new.x_axis(binning), readout.x_axis(binning), window.x)
     and is_cropped_axis(new.y_axis(binning), readout.y_axis(binning), window.y)
