@@ -1,14 +1,16 @@
 // A layout whose pieces are known to form one picture.
 
 import ./checks { Problem, forms_one_picture }
-import ./layouts { Layout }
+import ./layouts { Layout, have_distinct_names }
 
 pub type Camera { pub readonly layout: Layout }
   claim forms_one_picture(@layout)
+  claim have_distinct_names(@layout.readouts)
 
 pub data NotOnePicture { problems: List<Problem> }
 
 pub fn assemble(take layout: Layout) -> Camera {
+  proved require have_distinct_names(layout.readouts)
   claim succeeds == forms_one_picture(old layout)
   claim if succeeds { result.layout == old layout }
 
@@ -19,7 +21,7 @@ pub fn assemble(take layout: Layout) -> Camera {
 
 // For a layout that's made from another camera's, and so needs no search for problems.
 pub fn from_sound(take layout: Layout) -> Camera {
-  proved require forms_one_picture(layout)
+  proved require forms_one_picture(layout) and have_distinct_names(layout.readouts)
   claim result.layout == old layout
 
   Camera { layout }
@@ -27,6 +29,12 @@ pub fn from_sound(take layout: Layout) -> Camera {
 
 // The names of the readouts that had a strip in the original, and have none here.
 pub fn Camera.lost_strips(self, original: Camera) -> List<Text> {
+  claim every name: Text {
+    result.has(name)
+      == (original.layout.readouts.any(was => was.name == name and was.strip is not none)
+        and @layout.readouts.any(now => now.name == name and now.strip is none))
+  }
+
   had_strip = Set.of(
     original.layout.readouts
       .filter(readout => readout.strip is not none)

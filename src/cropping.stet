@@ -4,7 +4,7 @@
 import ./axes { Axis }
 import ./cameras { Camera }
 import ./checks { are_apart, is_covered, is_usable }
-import ./layouts { Binning, Layout, Readout }
+import ./layouts { Binning, Layout, Readout, have_distinct_names }
 import ./sections { Pixel, Position, Section, Span }
 
 pub type CropRefusal =
@@ -187,7 +187,7 @@ pub fn crop(camera: Camera, window: Section) -> Camera {
       }
     }
 
-    invariant are_apart(readouts)
+    invariant are_apart(readouts) and have_distinct_names(readouts)
     invariant every pixel: Pixel {
       if window.has(pixel) and is_covered(layout.readouts[..index], pixel) {
         is_covered(readouts, pixel)

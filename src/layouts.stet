@@ -21,6 +21,12 @@ pub data Layout {
   readouts: List<Readout>,
 }
 
+pub spec fn have_distinct_names(readouts: [Readout]) -> Bool {
+  every later in 0..readouts.size {
+    every earlier in 0..later { readouts[earlier].name != readouts[later].name }
+  }
+}
+
 pub fn Readout.x_axis(self, binning: Binning) -> Axis {
   Axis { data_span: @data_section.x, place: @place.x, factor: binning.x }
 }
@@ -132,6 +138,7 @@ type Draft {
   binning: Binning? = none,
   readouts: Map<Text, Readout> = Map(),
 }
+  claim every name, readout in @readouts { readout.name == name }
 
 fn Draft.add_line(edit self, line: Str) {
   (keyword, rest) = first_word(line.cut('#').0)
@@ -162,6 +169,8 @@ fn extent(readouts: [Readout]) -> Section? {
 }
 
 pub fn parse(text: Str) -> Layout {
+  claim if succeeds { have_distinct_names(result.readouts) }
+
   var draft = Draft {}
   for index, line in text.trim_prefix("\u{feff}").lines() {
     draft.add_line(line) catch e { fail Malformed { line: index + 1, message: e.message } }

@@ -119,6 +119,23 @@ test "bin writes a layout, or says why it can't" with scenarios {
   })
 }
 
+test "the warning is only for a readout that had a strip" with scenarios {
+  with_tool(() => {
+    input = """
+      readout a DATASEC=[1:2,1:2] DETSEC=[1:2,1:2]
+      readout b DATASEC=[1:2,1:2] BIASSEC=[3:3,1:1] DETSEC=[3:4,1:2]
+      readout c DATASEC=[1:2,1:2] BIASSEC=[3:4,1:2] DETSEC=[5:6,1:2]
+      readout d DATASEC=[1:2,1:2] BIASSEC=[1:1,3:3] DETSEC=[7:8,1:2]
+      """
+    warning_b = "sections: warning: nothing is left of readout b's calibration strip\n"
+    warning_d = "sections: warning: nothing is left of readout d's calibration strip\n"
+    expect run_command("bin - 2x1", input: input).stderr == warning_b + warning_d
+
+    // This window misses d, which is left out with no warning.
+    expect run_command("crop - [1:6,2:2]", input: input).stderr == warning_b
+  })
+}
+
 test "after a crop, blocks begin at the window's corner" with scenarios {
   with_tool(() => {
     aligned = run_command("crop camera [1019:1027,2:4]").stdout
