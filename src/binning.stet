@@ -62,7 +62,13 @@ fn mixed_pair(place: Section, picture: Section, block: Binning) -> (Pixel, Pixel
   claim (result is not none) == is_mixed(place, picture, block.x, block.y)
   claim (result is none)
     == (is_on_grid(place.x, picture.x, block.x) and is_on_grid(place.y, picture.y, block.y))
-  claim if result is some((a, b)) { picture.has(a) and picture.has(b) }
+  claim if result is some((a, b)) {
+    place.has(a)
+      and picture.has(b)
+      and not place.has(b)
+      and share_block(picture.x, block.x, a.x, b.x)
+      and share_block(picture.y, block.y, a.y, b.y)
+  }
 
   x = place.x.low()
   y = place.y.low()
@@ -77,8 +83,13 @@ fn mixed_pair(place: Section, picture: Section, block: Binning) -> (Pixel, Pixel
   none
 }
 
+spec fn Source.is_true_of(self, layout: Layout) -> Bool {
+  any readout in layout.readouts { readout.name == @name and readout.place.has(@pixel) }
+}
+
 fn source_of(camera: Camera, pixel: Pixel) -> Source {
   proved require camera.layout.picture.has(pixel)
+  claim result.pixel == pixel and result.is_true_of(camera.layout)
 
   raw = mapping.to_raw(camera, pixel) catch _ { panic("a camera covers its whole picture") }
   Source { name: camera.layout.readouts[raw.readout].name, pixel }
@@ -229,6 +240,22 @@ pub fn bin(camera: Camera, factors: Binning) -> Camera {
       and every i in 0..before.readouts.size {
         is_binned(after.readouts[i], after.binning, before.readouts[i], before.binning, factors)
       }
+  }
+
+  // A refusal gives a true reason.
+  claim if fails :mixes_readouts(a, b) {
+    a.is_true_of(before)
+      and b.is_true_of(before)
+      and a.name != b.name
+      and share_block(before.picture.x, width, a.pixel.x, b.pixel.x)
+      and share_block(before.picture.y, height, a.pixel.y, b.pixel.y)
+  }
+
+  claim if fails :uneven(picture, current, asked) {
+    picture == before.picture
+      and current == before.binning
+      and asked == factors
+      and (picture.x.size() % width != 0 or picture.y.size() % height != 0)
   }
 
   layout = camera.layout

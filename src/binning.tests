@@ -43,4 +43,6 @@ test "the largest numbers bin without overflow" {
   ) == "binning {top}x1\nreadout a DATASEC=[1:1,1:1] BIASSEC=[1:1,2:2] DETSEC=[1:{top},1:1]"
   expect binned("binning 2x1\nreadout a DATASEC=[1:2,1:1] DETSEC=[1:4,1:1]", top, 1)
     == "the picture's 2x1 pixels don't divide into blocks of {top}x1"
+  expect binned("binning 1x2\nreadout a DATASEC=[1:1,1:2] DETSEC=[1:1,1:4]", 1, top)
+    == "the picture's 1x2 pixels don't divide into blocks of 1x{top}"
 }
