@@ -7,6 +7,8 @@ import ./checks { are_apart, is_covered, is_usable }
 import ./layouts { Binning, Layout, Readout, have_distinct_names }
 import ./sections { Pixel, Position, Section, Span }
 
+part proofs/cropping
+
 pub type CropRefusal =
   | backward(window: Section)
   | off_picture(window: Section, picture: Section)
@@ -32,8 +34,22 @@ fn Skips.moved(self, span: Span) -> Span? {
   if before < end { span.with_ends(before + 1, end) } else { none }
 }
 
+// Some raw position holds light from both inside and outside the window.
+spec fn is_split_axis(axis: Axis, window: Span) -> Bool {
+  opaque
+  any raw: Position, inside: Position, outside: Position {
+    axis.shows(raw, inside)
+      and axis.shows(raw, outside)
+      and window.has(inside)
+      and not window.has(outside)
+  }
+}
+
 fn splits_pixel(axis: Axis, window: Span) -> Bool {
   require axis.place.meets(window)
+  claim if axis.fits() { result == is_split_axis(axis, window) } by {
+    split_only_at_ends(axis, window)
+  }
 
   kept = axis.place.common(window)
   (kept.low() - axis.place.low()) % axis.factor != 0
@@ -114,7 +130,22 @@ fn crop_axis(axis: Axis, strip: Span?, window: Span) -> (Axis, Span?) {
   (cropped, if strip is some(span) { skips.moved(span) } else { none })
 }
 
+// Some raw pixel holds light from both inside and outside the window.
+spec fn is_split(readout: Readout, binning: Binning, window: Section) -> Bool {
+  opaque
+  any raw: Pixel, inside: Pixel, outside: Pixel {
+    readout.shows(binning, raw, inside)
+      and readout.shows(binning, raw, outside)
+      and window.has(inside)
+      and not window.has(outside)
+  }
+}
+
 fn splits_pixels(readout: Readout, binning: Binning, window: Section) -> Bool {
+  claim if is_usable(readout, binning) { result == is_split(readout, binning, window) } by {
+    if readout.place.meets(window) { split_by_axes(readout, binning, window) }
+  }
+
   readout.place.meets(window)
     and (splits_pixel(readout.x_axis(binning), window.x)
       or splits_pixel(readout.y_axis(binning), window.y))
@@ -160,7 +191,7 @@ pub fn crop(camera: Camera, window: Section) -> Camera {
   claim succeeds
     == (not window.is_flipped()
       and before.picture.contains(window)
-      and not before.readouts.any(readout => splits_pixels(readout, before.binning, window)))
+      and not before.readouts.any(readout => is_split(readout, before.binning, window)))
   claim if succeeds {
     result.layout.picture == window and result.layout.binning == before.binning
   }
@@ -168,6 +199,15 @@ pub fn crop(camera: Camera, window: Section) -> Camera {
   claim if succeeds {
     every new in result.layout.readouts {
       any readout in before.readouts { is_cropped(new, readout, before.binning, window) }
+    }
+  }
+
+  // A refusal gives a true reason.
+  claim if fails :backward(_) { window.is_flipped() }
+  claim if fails :off_picture(_, _) { not before.picture.contains(window) }
+  claim if fails :splits_pixels(name, _) {
+    any readout in before.readouts {
+      readout.name == name and is_split(readout, before.binning, window)
     }
   }
 

@@ -1,0 +1,86 @@
+// Why the remainders in `splits_pixel` find exactly the windows that split a raw pixel.
+
+part of cropping
+
+// Flipped or not, a raw position holds one of the blocks that are counted from the place's low end.
+proof fn holds_one_block(axis: Axis, raw: Position, a: Position, b: Position) {
+  require axis.fits() and axis.shows(raw, a) and axis.place.has(b)
+  claim axis.shows(raw, b)
+    == ((a - axis.place.low()) / axis.factor == (b - axis.place.low()) / axis.factor)
+}
+
+proof fn split_between(axis: Axis, window: Span, inside: Position, outside: Position) {
+  require axis.fits() and axis.place.has(inside) and axis.place.has(outside)
+  require window.has(inside) and not window.has(outside)
+  require (inside - axis.place.low()) / axis.factor == (outside - axis.place.low()) / axis.factor
+  claim is_split_axis(axis, window)
+
+  raw = axis.to_raw(inside)
+  holds_one_block(axis, raw, inside, outside)
+  prove axis.shows(raw, inside) and axis.shows(raw, outside)
+}
+
+proof fn split_only_at_ends(axis: Axis, window: Span) {
+  require axis.fits() and axis.place.meets(window)
+
+  spec kept = axis.place.common(window)
+  claim is_split_axis(axis, window)
+    == ((kept.low() - axis.place.low()) % axis.factor != 0
+      or (axis.place.high() - kept.high()) % axis.factor != 0)
+
+  if (kept.low() - axis.place.low()) % axis.factor != 0 {
+    split_between(axis, window, kept.low(), kept.low() - 1)
+  } else if (axis.place.high() - kept.high()) % axis.factor != 0 {
+    split_between(axis, window, kept.high(), kept.high() + 1)
+  } else {
+    prove (kept.high() + 1 - axis.place.low()) % axis.factor == 0
+    prove every raw: Position, a: Position, b: Position {
+      if axis.shows(raw, a) and axis.shows(raw, b) and window.has(a) { window.has(b) }
+    } by {
+      holds_one_block(axis, raw, a, b)
+    }
+  }
+}
+
+// A split along one axis is a split of a whole pixel, at any position in the window on the other.
+proof fn split_by_axes(readout: Readout, binning: Binning, window: Section) {
+  require is_usable(readout, binning) and readout.place.meets(window)
+
+  spec across = readout.x_axis(binning)
+  spec up = readout.y_axis(binning)
+  claim is_split(readout, binning, window)
+    == (is_split_axis(across, window.x) or is_split_axis(up, window.y))
+
+  x = across.place.common(window.x).first
+  y = up.place.common(window.y).first
+  prove every raw: Position, a: Position, b: Position {
+    if across.shows(raw, a) and across.shows(raw, b) and window.x.has(a) and not window.x.has(b) {
+      is_split(readout, binning, window)
+    }
+  } by {
+    pixel = Pixel { x: raw, y: up.to_raw(y) }
+    split_at(readout, binning, window, pixel, Pixel { x: a, y }, Pixel { x: b, y })
+  }
+
+  prove every raw: Position, a: Position, b: Position {
+    if up.shows(raw, a) and up.shows(raw, b) and window.y.has(a) and not window.y.has(b) {
+      is_split(readout, binning, window)
+    }
+  } by {
+    pixel = Pixel { x: across.to_raw(x), y: raw }
+    split_at(readout, binning, window, pixel, Pixel { x, y: a }, Pixel { x, y: b })
+  }
+}
+
+proof fn split_at(
+  readout: Readout,
+  binning: Binning,
+  window: Section,
+  raw: Pixel,
+  inside: Pixel,
+  outside: Pixel,
+) {
+  require readout.shows(binning, raw, inside) and readout.shows(binning, raw, outside)
+  require window.has(inside) and not window.has(outside)
+  claim is_split(readout, binning, window)
+}
