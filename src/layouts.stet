@@ -49,11 +49,20 @@ pub fn readout_from_axes(name: Str, x: Axis, y: Axis, strip_x: Span?, strip_y: S
   }
 }
 
-pub fn Readout.is_on_strip(self, raw: Pixel) -> Bool { @strip is some(strip) and strip.has(raw) }
+pub fn Readout.is_on_strip(self, raw: Pixel) -> Bool {
+  // The claims about strips use this function too, so it needs one of its own.
+  claim result
+    == if @strip is some(strip) { strip.x.has(raw.x) and strip.y.has(raw.y) } else { false }
+
+  @strip is some(strip) and strip.has(raw)
+}
 
 // This raw pixel holds the light that fell on this pixel of the detector.
 pub spec fn Readout.shows(self, binning: Binning, raw: Pixel, detector: Pixel) -> Bool {
-  @x_axis(binning).shows(raw.x, detector.x) and @y_axis(binning).shows(raw.y, detector.y)
+  // The axes are written out, so that a slip in `x_axis` or `y_axis` can't change this.
+  across = Axis { data_span: @data_section.x, place: @place.x, factor: binning.x }
+  up = Axis { data_span: @data_section.y, place: @place.y, factor: binning.y }
+  across.shows(raw.x, detector.x) and up.shows(raw.y, detector.y)
 }
 
 // Each range runs the way that it did in the original.

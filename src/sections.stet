@@ -80,6 +80,35 @@ pub fn Section.common(self, other: Section) -> Section {
   Section { x: @x.common(other.x), y: @y.common(other.y) }
 }
 
+// The code and the other claims both use the small functions above, so a slip in one of those would
+// change the two alike. These two lemmas say what each of them has to mean.
+pub proof fn span_meaning(span: Span, other: Span) {
+  claim every at: Position {
+    span.has(at) == (span.first <= at <= span.last or span.last <= at <= span.first)
+  }
+
+  claim span.size() == (span.last - span.first).abs() + 1
+  claim span.is_backward() == (span.last < span.first)
+  claim span.has(span.low()) and span.has(span.high())
+  claim every at: Position { span.has(at) == (span.low() <= at <= span.high()) }
+  claim span.contains(other) == (span.has(other.first) and span.has(other.last))
+  claim span.meets(other) == (span.has(other.low()) or other.has(span.low()))
+  claim if span.meets(other) {
+    every at: Position {
+      span.common(other).has(at) == (span.has(at) and other.has(at))
+    }
+  }
+}
+
+pub proof fn section_meaning(section: Section, other: Section, pixel: Pixel) {
+  claim section.has(pixel) == (section.x.has(pixel.x) and section.y.has(pixel.y))
+  claim section.is_flipped()
+    == (section.x.last < section.x.first or section.y.last < section.y.first)
+  claim section.contains(other)
+    == (section.has(Pixel { x: other.x.first, y: other.y.first })
+      and section.has(Pixel { x: other.x.last, y: other.y.last }))
+}
+
 // What's left when a hole is cut out: the rows below and above it, and the pixels to either side.
 pub fn Section.without(self, hole: Section) -> List<Section> {
   claim every pixel: Pixel {
