@@ -137,13 +137,34 @@ pub fn Section.without(self, hole: Section) -> List<Section> {
   parts
 }
 
+// How pixels and sections are spelled. The writers give just this, and the readers undo it.
+pub spec fn spelled_pair(a: Int, separator: u8, b: Int) -> [u8] {
+  signed_decimal(a) + [separator] + signed_decimal(b)
+}
+
+pub spec fn Pixel.spelled(self) -> [u8] { spelled_pair(@x, ',', @y) }
+
+pub spec fn Section.spelled(self) -> [u8] {
+  "[" + spelled_pair(@x.first, ':', @x.last) + "," + spelled_pair(@y.first, ':', @y.last) + "]"
+}
+
 // Reads two numbers from 1 up. FITS headers often pad them, so spaces are allowed.
 pub fn parse_pair(text: Str, separator: Ascii) -> (Position, Position)? {
+  claim every a: Position, b: Position {
+    if not '0' <= separator <= '9' and text == spelled_pair(a, separator, b) { result == (a, b) }
+  }
+
   (before, some(after)) = text.cut(separator) else return none
   (try parse_position(before), try parse_position(after))
 }
 
-fn parse_position(text: Str) -> Position? { Position.of(try text.trim().parse_digits(10)) }
+fn parse_position(text: Str) -> Position? {
+  claim every position: Position {
+    if text == signed_decimal(position) { result == position }
+  }
+
+  Position.of(try text.trim().parse_digits(10))
+}
 
 fn parse_span(text: Str) -> Span? {
   (first, last) = try parse_pair(text, ':')
@@ -151,6 +172,10 @@ fn parse_span(text: Str) -> Span? {
 }
 
 pub fn parse_section(text: Str) -> Section? {
+  claim every section: Section {
+    if text == section.spelled() { result == section }
+  }
+
   opened = try text.trim().strip_prefix("[")
   inside = try opened.strip_suffix("]")
   (x, some(y)) = inside.cut(',') else return none
@@ -160,17 +185,29 @@ pub fn parse_section(text: Str) -> Section? {
 pub fn Section.dimensions(self) -> Text { "{@x.size()}x{@y.size()}" }
 
 pub Section is Shown {
-  fn text(self) -> Text { "[{@x.first}:{@x.last},{@y.first}:{@y.last}]" }
+  fn text(self) -> Text {
+    claim result == @spelled()
+
+    "[{@x.first}:{@x.last},{@y.first}:{@y.last}]"
+  }
 }
 
 pub Pixel is Shown {
-  fn text(self) -> Text { "{@x},{@y}" }
+  fn text(self) -> Text {
+    claim result == @spelled()
+
+    "{@x},{@y}"
+  }
 }
 
 pub Pixel is FromText {
   misfit = "must be a pixel such as 1025,1, counted from 1"
 
   fn read(text: Str) -> Pixel? {
+    claim every pixel: Pixel {
+      if text == pixel.spelled() { result == pixel }
+    }
+
     (x, y) = try parse_pair(text, ',')
     Pixel { x, y }
   }
@@ -179,5 +216,11 @@ pub Pixel is FromText {
 pub Section is FromText {
   misfit = "must be a section such as [1:2048,1:4096], counted from 1"
 
-  fn read(text: Str) -> Section? { parse_section(text) }
+  fn read(text: Str) -> Section? {
+    claim every section: Section {
+      if text == section.spelled() { result == section }
+    }
+
+    parse_section(text)
+  }
 }
