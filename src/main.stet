@@ -5,11 +5,12 @@ must only panic explicitly
 import cli
 import io
 import system
+import ./answers
 import ./binning { BinRefusal }
 import ./cameras { Camera, NotOnePicture }
 import ./cropping { CropRefusal }
 import ./layouts { Binning, Malformed }
-import ./mapping { RawPixel, Unmapped }
+import ./mapping { Unmapped }
 import ./sections { Pixel, Section }
 
 // Works with the section strings of a camera that has several readouts.
@@ -49,22 +50,6 @@ fn check(file: cli.FileOrDash) -> u8 {
   0
 }
 
-// A binned pixel covers several of the detector's, so it's printed as a section.
-fn print_detector_pixel(camera: Camera, name: Str, pixel: Pixel) {
-  readout = mapping.find_readout(camera, name)
-  block = mapping.to_detector(camera, RawPixel { readout, pixel })
-  if camera.layout.binning == layouts.unbinned {
-    print("{Pixel { x: block.x.first, y: block.y.first }}")
-  } else {
-    print("{block}")
-  }
-}
-
-fn print_raw_pixel(camera: Camera, pixel: Pixel) {
-  raw = mapping.to_raw(camera, pixel)
-  print("{camera.layout.readouts[raw.readout].name} {raw.pixel}")
-}
-
 fn print_exposure(camera: Camera, exposure: Camera) {
   for name in exposure.lost_strips(camera) {
     io.print_error("sections: warning: nothing is left of readout {name}'s calibration strip")
@@ -74,10 +59,20 @@ fn print_exposure(camera: Camera, exposure: Camera) {
 }
 
 fn run(command: Command) -> u8 {
+  claim if succeeds and command is :to_detector(_, name, pixel) {
+    any load(_) returned camera {
+      io.printed() == answers.to_detector(camera, name, pixel).bytes + "\n"
+    }
+  }
+
+  claim if succeeds and command is :to_raw(_, pixel) {
+    any load(_) returned camera { io.printed() == answers.to_raw(camera, pixel).bytes + "\n" }
+  }
+
   match command {
     :check(file) => return check(file)
-    :to_detector(file, name, pixel) => print_detector_pixel(load(file), name, pixel)
-    :to_raw(file, pixel) => print_raw_pixel(load(file), pixel)
+    :to_detector(file, name, pixel) => print(answers.to_detector(load(file), name, pixel))
+    :to_raw(file, pixel) => print(answers.to_raw(load(file), pixel))
     :crop(file, window) => {
       camera = load(file)
       print_exposure(camera, cropping.crop(camera, window))

@@ -1,0 +1,75 @@
+// The lines that `to-detector` and `to-raw` print, which know a readout by its name.
+
+import ./cameras { Camera }
+import ./layouts { Binning, Readout }
+import ./mapping { RawPixel }
+import ./sections { Pixel, Section }
+
+// The line gives all the detector pixels that this raw pixel holds, and no other.
+pub spec fn tells_place(line: [u8], readout: Readout, binning: Binning, raw: Pixel) -> Bool {
+  if binning.x == 1 and binning.y == 1 {
+    any pixel: Pixel {
+      line == pixel.spelled() and readout.shows(binning, raw, pixel)
+    }
+  } else {
+    any block: Section {
+      line == block.spelled()
+        and not block.is_flipped()
+        and every pixel: Pixel { block.has(pixel) == readout.shows(binning, raw, pixel) }
+    }
+  }
+}
+
+// A binned pixel covers several of the detector's, so it's given as a section.
+pub fn to_detector(camera: Camera, name: Str, raw: Pixel) -> Text {
+  spec layout = camera.layout
+  claim succeeds
+    == layout.readouts.any(readout => readout.name == name and readout.data_section.has(raw))
+  claim every readout in layout.readouts {
+    if readout.name == name and readout.is_on_strip(raw) { fails }
+  }
+
+  claim if succeeds {
+    every readout in layout.readouts {
+      if readout.name == name { tells_place(result, readout, layout.binning, raw) }
+    }
+  }
+
+  readout = mapping.find_readout(camera, name)
+  block = mapping.to_detector(camera, RawPixel { readout, pixel: raw })
+  if camera.layout.binning == layouts.unbinned {
+    "{Pixel { x: block.x.first, y: block.y.first }}"
+  } else {
+    "{block}"
+  }
+}
+
+pub fn to_raw(camera: Camera, pixel: Pixel) -> Text {
+  spec layout = camera.layout
+  claim succeeds == layout.picture.has(pixel)
+  claim if succeeds {
+    any readout in layout.readouts {
+      any raw: Pixel {
+        result == readout.name.bytes + " " + raw.spelled()
+          and readout.shows(layout.binning, raw, pixel)
+          and not readout.is_on_strip(raw)
+      }
+    }
+  }
+
+  raw = mapping.to_raw(camera, pixel)
+  "{camera.layout.readouts[raw.readout].name} {raw.pixel}"
+}
+
+// Without binning, give `to-raw` what `to-detector` printed, and it prints the name and the pixel
+// that you began with.
+pub fn line_returns_to_raw(camera: Camera, name: Str, raw: Pixel) -> Bool {
+  require camera.layout.binning.x == 1 and camera.layout.binning.y == 1
+  require camera.layout.readouts.any(
+    readout => readout.name == name and readout.data_section.has(raw)
+  )
+  claim succeeds and result
+
+  pixel = Pixel.read(to_detector(camera, name, raw)) else return false
+  to_raw(camera, pixel) == "{name} {raw}"
+}

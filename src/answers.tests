@@ -1,0 +1,22 @@
+import ./cameras
+
+fn camera_of(text: Str) -> Camera { cameras.assemble(layouts.parse(text)) }
+
+test "a pixel that's binned along either axis is given as a section" {
+  raw = Pixel { x: 1, y: 2 }
+  tall = camera_of("binning 1x2\nreadout a DATASEC=[1:2,1:2] DETSEC=[1:2,1:4]")
+  expect to_detector(tall, "a", raw) == "[1:1,3:4]"
+  wide = camera_of("binning 2x1\nreadout a DATASEC=[1:2,1:2] DETSEC=[1:4,1:2]")
+  expect to_detector(wide, "a", raw) == "[1:2,2:2]"
+}
+
+test "names that are nearly the same are told apart, there and back" {
+  camera = camera_of("""
+    readout ab DATASEC=[2:3,1:2] DETSEC=[1:2,1:2]
+    readout A DATASEC=[2:3,1:2] DETSEC=[4:3,1:2]
+    readout a DATASEC=[2:3,1:2] DETSEC=[5:6,2:1]
+    """)
+  (name, place) = each(("ab", "1,1"), ("A", "4,1"), ("a", "5,2"))
+  expect to_detector(camera, name, Pixel { x: 2, y: 1 }) == place
+  expect line_returns_to_raw(camera, name, Pixel { x: each(2, 3), y: each(1, 2) })
+}
