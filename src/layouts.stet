@@ -1,7 +1,7 @@
 // A camera as its builder describes it, before anything is checked, and the text form of that.
 
 import ./axes { Axis }
-import ./sections { Pixel, Position, Section, Span, parse_pair, parse_section }
+import ./sections { Pixel, Position, Section, Span, parse_pair, parse_section, spelled_pair }
 
 pub data Readout {
   name: Text,
@@ -80,12 +80,20 @@ type Mistake { message: Text }
 fn mistake(message: Str) -> Mistake { Mistake { message } }
 
 pub fn parse_binning(text: Str) -> Binning? {
+  claim every binning: Binning {
+    if text == spelled_pair(binning.x, 'x', binning.y) { result == binning }
+  }
+
   (x, y) = try parse_pair(text, 'x')
   Binning { x, y }
 }
 
 pub Binning is Shown {
-  fn text(self) -> Text { "{@x}x{@y}" }
+  fn text(self) -> Text {
+    claim result == spelled_pair(@x, 'x', @y)
+
+    "{@x}x{@y}"
+  }
 }
 
 pub Binning is FromText {
@@ -190,7 +198,30 @@ pub fn parse(text: Str) -> Layout {
   Layout { picture: draft.picture else whole, binning: draft.binning else unbinned, readouts }
 }
 
+spec fn Readout.spelled(self) -> [u8] {
+  bias = if @strip is some(strip) { " BIASSEC=" + strip.spelled() } else { [] }
+  "readout "
+    + @name.bytes
+    + " DATASEC="
+    + @data_section.spelled()
+    + bias
+    + " DETSEC="
+    + @place.spelled()
+    + "\n"
+}
+
+pub spec fn Layout.spelled(self) -> [u8] {
+  "picture "
+    + @picture.spelled()
+    + "\nbinning "
+    + spelled_pair(@binning.x, 'x', @binning.y)
+    + "\n"
+    + @readouts.flat_map(readout => readout.spelled())
+}
+
 pub fn Layout.written(self) -> Text {
+  claim result == @spelled()
+
   var text = "picture {@picture}\nbinning {@binning}\n"
   for readout in @readouts {
     text.add("readout {readout.name} DATASEC={readout.data_section}")

@@ -30,7 +30,9 @@ type Command =
 Command is cli.Cli
 
 // Unlike Console.print, this fails if the output is lost.
-fn print(lines: Str) { io.with_stdout(add => add("{lines}\n")) }
+fn write(text: Str) { io.with_stdout(add => add(text)) }
+
+fn print(lines: Str) { write("{lines}\n") }
 
 fn load(file: cli.FileOrDash) -> Camera {
   contents = io.reader_or_stdin(file.path()).read_all()
@@ -39,6 +41,10 @@ fn load(file: cli.FileOrDash) -> Camera {
 }
 
 fn check(file: cli.FileOrDash) -> u8 {
+  claim if succeeds {
+    result == if load returned _ { 0 } else { 1 }
+  }
+
   camera = load(file) catch NotOnePicture(e) {
     print(e.problems.map(problem => problem.message()).join("\n"))
     return 1
@@ -55,10 +61,11 @@ fn print_exposure(camera: Camera, exposure: Camera) {
     io.print_error("sections: warning: nothing is left of readout {name}'s calibration strip")
   }
 
-  print(exposure.layout.written().trim_end())
+  write(exposure.layout.written())
 }
 
 fn run(command: Command) -> u8 {
+  // Each command prints its proved answer, and nothing else.
   claim if succeeds and command is :to_detector(_, name, pixel) {
     any load(_) returned camera {
       io.printed() == answers.to_detector(camera, name, pixel).bytes + "\n"
@@ -67,6 +74,18 @@ fn run(command: Command) -> u8 {
 
   claim if succeeds and command is :to_raw(_, pixel) {
     any load(_) returned camera { io.printed() == answers.to_raw(camera, pixel).bytes + "\n" }
+  }
+
+  claim if succeeds and command is :crop(_, window) {
+    any load(_) returned camera {
+      io.printed() == cropping.crop(camera, window).layout.spelled()
+    }
+  }
+
+  claim if succeeds and command is :bin(_, factors) {
+    any load(_) returned camera {
+      io.printed() == binning.bin(camera, factors).layout.spelled()
+    }
   }
 
   match command {
