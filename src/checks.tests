@@ -73,3 +73,77 @@ test "gaps and overlaps agree with counting each pixel" (corners: [(Small, Small
 
   expect has_overlap == found.any(problem => problem is :overlap(_))
 }
+
+// A model of the report's other lines, which works on lists of pixels.
+type Corners { x1: Small, x2: Small, y1: Small, y2: Small }
+type Piece { data_at: Corners, strip: Corners?, place: Corners }
+type Factor = Int where 1 <= it <= 2
+
+fn Corners.string(self) -> Text { "[{@x1}:{@x2},{@y1}:{@y2}]" }
+fn Corners.columns(self) -> List<Int> { [1, 2, 3, 4].filter(x => (x - @x1) * (x - @x2) <= 0) }
+fn Corners.rows(self) -> List<Int> { [1, 2, 3, 4].filter(y => (y - @y1) * (y - @y2) <= 0) }
+
+fn shared_string(a: Corners, b: Corners) -> Text? {
+  xs = a.columns().filter(x => b.columns().has(x))
+  ys = a.rows().filter(y => b.rows().has(y))
+  "[{try xs.first()}:{try xs.last()},{try ys.first()}:{try ys.last()}]"
+}
+
+fn model_faults(name: Str, piece: Piece, picture: Corners, x: Int, y: Int) -> List<Text> {
+  var lines = List<Text>()
+  (columns, rows) = (piece.data_at.columns().size, piece.data_at.rows().size)
+  (width, height) = (piece.place.columns().size, piece.place.rows().size)
+  if (columns * x, rows * y) != (width, height) {
+    lines.push(
+      "size: readout {name} has {columns}x{rows} pixels of data, binned {x}x{y}, "
+        + "for a place of {width}x{height}"
+    )
+  }
+
+  if piece.strip is some(strip) and shared_string(strip, piece.data_at) is some(at) {
+    lines.push("strip: readout {name} has both strip and data at raw {at}")
+  }
+
+  if shared_string(piece.place, picture) != shared_string(piece.place, piece.place) {
+    lines.push(
+      "outside: readout {name} at {piece.place.string()} leaves the picture {picture.string()}"
+    )
+  }
+
+  lines
+}
+
+fn model_overlap(pieces: [Piece], later: Int) -> Text? {
+  var met = List<(Int, Text)>()
+  for earlier in 0..later {
+    if shared_string(pieces[earlier].place, pieces[later].place) is some(at) {
+      met.push((earlier, at))
+    }
+  }
+
+  (first, at) = try met.first()
+  more = if met.size > 1 { ", and r{later} overlaps {met.size - 1} more before it" } else { "" }
+  "overlap: readouts r{first} and r{later} both cover {at}{more}"
+}
+
+test "every fault of every readout is listed, in a model's words" (
+  pieces: [Piece],
+  right: Small,
+  top: Small,
+  x: Factor,
+  y: Factor,
+) {
+  if pieces.is_empty() { return }
+  picture = Corners { x1: 1, x2: right, y1: 1, y2: top }
+  var text = "picture {picture.string()}\nbinning {x}x{y}\n"
+  var faults = List<Text>(), overlap_lines = List<Text>()
+  for index, piece in pieces {
+    text.add("readout r{index} DATASEC={piece.data_at.string()} DETSEC={piece.place.string()}")
+    if piece.strip is some(strip) { text.add(" BIASSEC={strip.string()}") }
+    text.add("\n")
+    faults.append(model_faults("r{index}", piece, picture, x, y))
+    if model_overlap(pieces, index) is some(line) { overlap_lines.push(line) }
+  }
+
+  expect report(text).filter(line => not line.starts_with("gap: ")) == faults + overlap_lines
+}
