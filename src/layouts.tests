@@ -1,6 +1,7 @@
 test "comments, padding, any order and Windows line ends are accepted" {
   lines = [
     "\u{feff}# A camera",
+    "## binning 4x4 # was tried",
     "",
     "readout\tleft  DETSEC=[1:4,1:6] DATASEC = [ 1: 2, 1: 2]  BIASSEC=[3:4,1:2]  # the first",
     "  binning 2x3",
@@ -37,22 +38,39 @@ test "a mistake is reported with its line" {
     == "1: the picture can't run backward"
   expect complaint(each("binning 2", "binning 0x1", "binning 2x2x2"))
     == "1: binning needs two factors, such as 2x2"
-  expect complaint(each("readout", "readout DATASEC=[1:2,1:2]"))
+  expect complaint(each("readout", "readout DATASEC=[1:2,1:2]", "readout a=b", "readout #a"))
     == "1: a readout needs a name before its sections"
-  expect complaint("readout a\u{1b}") == "1: a readout's name can't have control characters"
+  expect complaint("readout a{each("\u{1b}", "\u{7f}", "\u{9b}", "\u{202e}")}")
+    == "1: a readout's name can't have control characters"
   expect complaint("readout a DETSEC=[1:2,1:2]") == "1: readout a has no DATASEC"
   expect complaint("readout a DATASEC=[1:2,1:2]") == "1: readout a has no DETSEC"
   expect complaint("{one} DETSEC=[1:2,1:2]") == "1: DETSEC is given twice"
+  expect complaint("{one} DATASEC=[1:2,1:2]") == "1: DATASEC is given twice"
+  expect complaint("{one} BIASSEC=[3:3,1:2] BIASSEC=[4:4,1:2]") == "1: BIASSEC is given twice"
   expect complaint("{one} TRIMSEC=[1:2,1:2]") == "1: expected DATASEC, BIASSEC or DETSEC before ="
   expect complaint("{one} more") == "1: expected KEYWORD=[x1:x2,y1:y2]"
   expect complaint("{one} BIASSEC={each("", "[0:2,1:2]", "[3:4,1:2")}")
     == "1: BIASSEC needs a section such as [2048:1025,1:4096], counted from 1"
 }
 
-test "a layout reads back as it was written" (first: Readout, more: [Readout], binning: Binning) {
+test "a layout reads back as it was written" (
+  first: Readout,
+  more: [Readout],
+  binning: Binning,
+  picture: Section,
+) {
   var readouts = [first] + more
   for index, edit readout in readouts { readout.name = "é{index}" }
-  layout = Layout { picture: read_picture("[3:9,2:5]"), binning, readouts }
+  forward = Section { x: picture.x.forward(), y: picture.y.forward() }
+  layout = Layout { picture: forward, binning, readouts }
+  expect parse(layout.written()) == layout
+}
+
+test "any name that's accepted is one plain word, and reads back" (given: Text) {
+  layout = parse("readout {given} DATASEC=[1:2,1:2] DETSEC=[1:2,1:2]") catch _ { return }
+  name = layout.readouts[0].name
+  expect name == given.words().first()  // What follows may be its sections, and then a comment.
+  expect name.char_list().all(c => c is not '\u{0}'..=' ' | '\u{7f}'..='\u{9f}' | '=' | '#')
   expect parse(layout.written()) == layout
 }
 

@@ -31,6 +31,23 @@ test "check passes a sound camera, and lists a broken one's problems" with scena
   })
 }
 
+test "check reports the picture and the binning that it was given" with scenarios {
+  with_tool(() => {
+    input = "picture [3:6,2:4]\nbinning 2x3\nreadout a DATASEC=[1:2,1:1] DETSEC=[6:3,2:4]"
+    expect run_command("check -", input: input)
+      == prints("ok: one picture of [3:6,2:4] from 1 readout, binned 2x3")
+  })
+}
+
+test "every other command refuses a layout that fails the check" with scenarios {
+  line =
+    each("to-detector broken b 1,1", "to-raw broken 1,1", "crop broken [6:9,1:4]", "bin broken 1x1")
+  with_tool(() => {
+    expect run_command(line)
+      == stops(1, "the pieces don't form one picture: `sections check` lists 2 problems")
+  })
+}
+
 test "input that can't be read exits with 2" with scenarios {
   with_tool(() => {
     expect run_command("check none") == stops(2, "none: no such file or folder")
@@ -51,6 +68,10 @@ test "pixels map in both directions" with scenarios {
     binned = "binning 2x1\nreadout a DATASEC=[1:2,1:2] DETSEC=[4:1,1:2]"
     expect run_command("to-detector - a 1,2", input: binned) == prints("[3:4,2:2]")
     expect run_command("to-raw - 3,2", input: binned) == prints("a 1,2")
+
+    dashed = "readout -a DATASEC=[1:2,1:2] DETSEC=[2:1,1:2]"
+    expect run_command("to-raw - 1,2", input: dashed) == prints("-a 2,2")
+    expect run_command("to-detector - -- -a 2,2", input: dashed) == prints("1,2")
   })
 }
 

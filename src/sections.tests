@@ -41,3 +41,9 @@ test "anything else is refused" {
 test "a section reads back as it was written" (section: Section) {
   expect parse_section("{section}") == section
 }
+
+test "a pixel is two numbers from 1 up, and nothing else" {
+  expect Pixel.read(" 1025, 07 ") == Pixel { x: 1025, y: 7 }
+  expect Pixel.read(each("", "1", "1,", "1,0", "-1,1", "1,-1", "1,1,1", "1:1", "[1,1]", "1.5,1"))
+    is none
+}
