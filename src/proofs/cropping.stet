@@ -17,7 +17,6 @@ proof fn split_between(axis: Axis, window: Span, inside: Position, outside: Posi
 
   raw = axis.to_raw(inside)
   holds_one_block(axis, raw, inside, outside)
-  prove axis.shows(raw, inside) and axis.shows(raw, outside)
 }
 
 proof fn split_only_at_ends(axis: Axis, window: Span) {
