@@ -127,6 +127,16 @@ fn crop_axis(axis: Axis, strip: Span?, window: Span) -> (Axis, Span?) {
     factor: axis.factor,
   }
 
+  // The proof needs a long search without these steps.
+  prove skipped_below(cropped, axis) == skips.below
+  prove every raw: Position, detector: Position {
+    if axis.shows(raw, detector) and window.has(detector) {
+      cropped.shows(raw - skips.below, detector)
+    }
+  } by {
+    still_shows(cropped, axis, skips, raw, detector)
+  }
+
   (cropped, if strip is some(span) { skips.moved(span) } else { none })
 }
 

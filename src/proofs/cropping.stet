@@ -1,4 +1,5 @@
-// Why the remainders in `splits_pixel` find exactly the windows that split a raw pixel.
+// Why the remainders in `splits_pixel` find exactly the windows that split a raw pixel, and why any
+// other window leaves the data in place.
 
 part of cropping
 
@@ -82,4 +83,20 @@ proof fn split_at(
   require readout.shows(binning, raw, inside) and readout.shows(binning, raw, outside)
   require window.has(inside) and not window.has(outside)
   claim is_split(readout, binning, window)
+}
+
+// The data and the place lose the same whole pixels at each end, so what's left still lines up.
+proof fn still_shows(new: Axis, axis: Axis, skips: Skips, raw: Position, detector: Position) {
+  spec low_end = if axis.is_flipped() { skips.above } else { skips.below }
+  spec high_end = if axis.is_flipped() { skips.below } else { skips.above }
+
+  require axis.fits() and new.factor == axis.factor
+  require new.place.low() == axis.place.low() + low_end * axis.factor
+  require new.place.high() == axis.place.high() - high_end * axis.factor
+  require new.data_span.low() == axis.data_span.low()
+  require new.data_span.high() == axis.data_span.high() - skips.below - skips.above
+  require new.data_span.runs_like(axis.data_span) and new.place.runs_like(axis.place)
+  require axis.shows(raw, detector) and new.place.has(detector)
+
+  claim new.shows(raw - skips.below, detector)
 }
