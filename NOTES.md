@@ -14,15 +14,15 @@
 
 ## Other rules
 - Every command but `check` refuses a layout that fails the check.
-- A readout's name is one word with no `=`, `#` or control character, and no two are the same.
-- If both DATASEC and DETSEC run backward along an axis, the flips cancel. New strings keep each range's direction.
+- A readout's name is one word with no `=`, `#` or control character, and no two are the same. On the command line, a name that looks like an option needs `--` before it.
+- If both DATASEC and DETSEC run backward along an axis, the flips cancel. New strings keep each range's direction, though a range of one pixel has none.
 - A gap that isn't a rectangle is listed as several, and one that is may be too.
 - A readout that overlaps several earlier ones gets one line, which names the first and counts the rest.
 - In a binned layout, `to-detector` prints the section of the detector that the raw pixel covers.
 - A crop's window is in unbinned detector pixels. It's refused if it runs backward, leaves the picture or splits a binned pixel.
-- A crop leaves out the readouts that the window misses. In the others, raw columns and rows that aren't data, such as a prescan, are kept.
+- A crop leaves out the readouts that the window misses. In the others, raw columns and rows that aren't data, such as a prescan, are kept, so the data begins where it did.
 - Blocks of binned pixels begin at the picture's lowest corner, which after a crop is the window's.
 - A binning that leaves pixels over at the picture's edge is refused, so crop first.
 - Binning a binned layout multiplies the factors.
-- In a raw image, blocks line up with the data, and a strip keeps only the blocks that are wholly inside it.
+- In a raw image, blocks line up with the data and are numbered from the first whole one, and a strip keeps only the blocks that are wholly inside it.
 - If a crop or a binning leaves nothing of a strip, the readout is written without BIASSEC, with a warning on standard error.

@@ -40,15 +40,25 @@ Time doesn't depend on the number of pixels, but grows with the square of the nu
 
 ## What's proved
 
-- A layout passes the check exactly when each pixel of the picture is in one readout's place, no place leaves the picture, each readout's data is the size of its place after binning, and no strip overlaps its own readout's data.
-- Every pixel of data maps to the detector and back to itself. Every pixel of the picture maps to a raw pixel that covers it, and that covers no other if there's no binning.
+The proofs begin with the layout and the arguments as they were read, and end with the text on standard output.
+
+- A layout passes the check exactly when each pixel of the picture is in one readout's place, no place leaves the picture, each readout's data is the size of its place after binning, and no strip overlaps its own readout's data. No two of its readouts share a name.
+- `to-detector` answers exactly when the named readout has data at that pixel, and prints just the detector pixels that it holds: one pixel if there's no binning, and otherwise a section. `to-raw` answers for every pixel of the picture, with the name and the raw pixel that hold it.
+- Every pixel of data maps to the detector and back to itself. Without binning, `to-raw` can read the pixel that `to-detector` printed, and prints the name and the pixel that you began with.
 - No pixel of the picture maps to a calibration strip, and a strip's pixel never maps to the detector.
-- A binning is refused exactly when it would combine pixels from two readouts, or doesn't divide the picture evenly.
-- A cropped or binned layout passes the check too, and its data lands on the detector where it did before.
+- A binning is refused exactly when it would combine pixels from two readouts, or doesn't divide the picture evenly. The reason that it picks is true, so two pixels that it blames share a block and come from the two different readouts that it names.
+- A crop is refused exactly when its window runs backward or leaves the picture, or a raw pixel holds light from both inside and outside it. The reason that it picks is true.
+- A cropped or binned layout passes the check too, its data lands on the detector where it did before, and each range of more than one pixel keeps its direction. `crop` and `bin` print just that layout's strings.
+- A cropped strip has every pixel of the old strip that's still read, and a binned strip has every block that's wholly inside the old one. Neither has any other pixel. The data begins in the new raw image where [NOTES.md](NOTES.md) says.
+- A strip counts as lost exactly when its readout had one, is still read, and now has none.
+- A pixel, a section and a binning read back as they were written.
 - No number overflows, and no index is out of range.
 
 ## What's only tested
 
-- Reading and writing the text, including that no two readouts share a name, and the commands' messages and exit codes.
-- Which problems a failed check lists.
-- Where a strip ends up after a crop or a binning, where the data begins in the new raw image, and that a crop of a binned layout is refused only if it splits a pixel. These are compared with a model that crops and bins every pixel of generated cameras.
+- Reading the command line and a layout file: its lines, keywords, comments, padding and defaults, what's refused, and that a whole written layout reads back the same.
+- The wording of refusals, printing the warning for a lost strip, and the exit codes.
+- What `check` prints, including which problems it lists. They're compared with a model that counts pixels.
+- That a crop keeps the readouts in their order.
+
+Generated cameras, with a strip on any side of the data or with none, also go through series of crops and binnings, and are compared with a model that keeps every pixel.
