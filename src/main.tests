@@ -173,3 +173,12 @@ test "after a crop, blocks begin at the window's corner" with scenarios {
     )
   })
 }
+
+test "a comment doesn't hide the readouts after a bare CR" with scenarios {
+  with_tool(() => {
+    overlapping = "readout a DATASEC=[1:2,1:2] DETSEC=[1:2,1:2]  # left\r"
+      + "readout b DATASEC=[1:2,1:2] DETSEC=[2:3,1:2]  # right\r"
+    expect run_command("check -", input: overlapping)
+      == stops(2, "line 1: a line has to end with LF or CR LF, and no other line break")
+  })
+}
