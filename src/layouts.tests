@@ -77,3 +77,41 @@ test "any name that's accepted is one plain word, and reads back" (given: Text) 
 test "no text makes the reader panic" (start: Text, end: Text) {
   _ = complaint(each(start, "readout {start}", "{one} {start}={end}", "{one} BIASSEC={end}"))
 }
+
+// Every line break of Unicode's, and what a careless conversion makes of CR LF.
+table Ending          | characters: Str | is_accepted: Bool {
+  lf                  | "\n"            | true
+  cr_lf               | "\r\n"          | true
+  cr_cr_lf            | "\r\r\n"        | true
+  lf_cr               | "\n\r"          | true
+  cr                  | "\r"            | false
+  vertical_tab        | "\u{b}"         | false
+  form_feed           | "\u{c}"         | false
+  next_line           | "\u{85}"        | false
+  line_separator      | "\u{2028}"      | false
+  paragraph_separator | "\u{2029}"      | false
+}
+
+table Comment | characters: Str {
+  absent      | ""
+  empty       | "#"
+  worded      | "\t# 15 µm … gain=2 [e/ADU]"
+}
+
+test "every line that an editor shows is read, or else the layout is refused" (
+  lines: [(Comment, Ending)],
+) {
+  var text = ""
+  for index, (comment, ending) in lines {
+    text.add("readout r{index} DATASEC=[1:2,1:2] DETSEC=[1:2,1:2]")
+    text.add("{comment.characters}{ending.characters}")
+  }
+
+  text.add(one)
+  if lines.find_where(((_, ending)) => not ending.is_accepted) is some(index) {
+    expect complaint(text)
+      == "{index + 1}: a line has to end with LF or CR LF, and no other line break"
+  } else {
+    expect parse(text).readouts.size == lines.size + 1
+  }
+}
