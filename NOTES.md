@@ -14,6 +14,7 @@
 
 ## Other rules
 - Every command but `check` refuses a layout that fails the check.
+- A layout's lines end with LF or CR LF. Any other line break inside a line, such as a bare CR, is refused, even in a comment.
 - A readout's name is one word with no `=`, `#` or control character, and no two are the same. On the command line, a name that looks like an option needs `--` before it.
 - If both DATASEC and DETSEC run backward along an axis, the flips cancel. New strings keep each range's direction, though a range of one pixel has none.
 - A gap that isn't a rectangle is listed as several, and one that is may be too.

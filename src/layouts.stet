@@ -157,7 +157,16 @@ type Draft {
 }
   claim every name, readout in @readouts { readout.name == name }
 
+// An editor may begin a new line at any of these, where a comment here would run on.
+fn is_other_line_break(c: Char) -> Bool {
+  c is '\r' | '\u{b}' | '\u{c}' | '\u{85}' | '\u{2028}' | '\u{2029}'
+}
+
 fn Draft.add_line(edit self, line: Str) {
+  if line.trim().char_list().any(is_other_line_break) {
+    fail mistake("a line has to end with LF or CR LF, and no other line break")
+  }
+
   (keyword, rest) = first_word(line.cut('#').0)
   match keyword {
     "" => {}
