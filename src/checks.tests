@@ -21,6 +21,15 @@ test "a gap and an overlap of the same size don't cancel out" {
     == ["overlap: readouts a and b both cover [1:4,1:4]", "gap: no readout covers [5:8,1:4]"]
 }
 
+test "a missing readout is one gap, however its neighbors are divided" {
+  expect report("""
+    readout low DATASEC=[1:2,1:1] DETSEC=[1:2,1:1]
+    readout high DATASEC=[1:2,1:1] DETSEC=[1:2,2:2]
+    readout far DATASEC=[1:1,1:2] DETSEC=[4:4,1:2]
+    """)
+    == ["gap: no readout covers [3:3,1:2]"]
+}
+
 test "a readout that overlaps several earlier ones has one line" {
   expect report("""
     readout a DATASEC=[1:1,1:1] DETSEC=[1:1,1:1]
