@@ -83,7 +83,7 @@ test "gaps and overlaps agree with counting each pixel" (corners: [(Small, Small
   expect has_overlap == found.any(problem => problem is :overlap(_))
 }
 
-// A model of the report's other lines, which works on lists of pixels.
+// A model of the report's lines, which works on lists of pixels.
 type Corners { x1: Small, x2: Small, y1: Small, y2: Small }
 type Piece { data_at: Corners, strip: Corners?, place: Corners }
 type Factor = Int where 1 <= it <= 2
@@ -96,6 +96,44 @@ fn shared_string(a: Corners, b: Corners) -> Text? {
   xs = a.columns().filter(x => b.columns().has(x))
   ys = a.rows().filter(y => b.rows().has(y))
   "[{try xs.first()}:{try xs.last()},{try ys.first()}:{try ys.last()}]"
+}
+
+// Each row's uncovered runs, with those that have the same columns in neighboring rows joined.
+fn model_gaps(places: [Corners], picture: Corners) -> List<Text> {
+  var runs = List<(Int, Int, Int)>()
+  for y in picture.rows() {
+    covered = places.filter(place => place.rows().has(y)).flat_map(place => place.columns())
+    open = picture.columns().filter(x => not covered.has(x))
+    for first in open.filter(x => not open.has(x - 1)) {
+      var last = first
+      while open.has(last + 1) { last += 1 }
+      runs.push((first, last, y))
+    }
+  }
+
+  var lines = List<Text>()
+  for (first, last, bottom) in runs {
+    if runs.has((first, last, bottom - 1)) { continue }
+    var top = bottom
+    while runs.has((first, last, top + 1)) { top += 1 }
+    lines.push("gap: no readout covers [{first}:{last},{bottom}:{top}]")
+  }
+
+  lines
+}
+
+test "how the gaps are listed depends only on which pixels are uncovered" (
+  first: Corners,
+  more: [Corners],
+  bounds: Corners,
+) {
+  places = [first] + more
+  var text = "picture {shared_string(bounds, bounds) else panic("it meets itself")}\n"
+  for index, place in places {
+    text.add("readout r{index} DATASEC={place.string()} DETSEC={place.string()}\n")
+  }
+
+  expect report(text).filter(line => line.starts_with("gap: ")) == model_gaps(places, bounds)
 }
 
 fn model_faults(name: Str, piece: Piece, picture: Corners, x: Int, y: Int) -> List<Text> {

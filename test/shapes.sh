@@ -1,14 +1,40 @@
 #!/bin/sh
-# Checks 10,000 readouts that are long stripes, on two chips of which one is turned.
-# A check takes under a second, and minutes if its time grows with the cube of the count.
+# Checks cameras of 10,000 readouts, in several shapes and listed in several orders.
+# A check takes about a second at most, and minutes if its time grows with the cube of the count.
 set -eu
 
-awk 'BEGIN {
-  for (i = 1; i <= 5000; i++)
-    printf "readout h%d DATASEC=[1:5000,1:1] DETSEC=[1:5000,%d:%d]\n", i, i, i
-  for (start = 1; start <= 2; start++) for (i = start; i <= 5000; i += 2)
-    printf "readout v%d DATASEC=[1:1,1:5000] DETSEC=[%d:%d,1:5000]\n", i, 5000 + i, 5000 + i
-}' > camera
+# Each shape prints its places, as x1 x2 y1 y2.
+grid() {
+  awk 'BEGIN { for (x = 1; x <= 100; x++) for (y = 1; y <= 100; y++) print x, x, y, y }'
+}
 
-timeout 30 "$PROGRAM" check camera > report
-grep -qF 'one picture of [1:10000,1:5000] from 10,000 readouts' report
+# Two chips that are read in stripes, of which one is turned.
+turned() {
+  awk 'BEGIN {
+    for (y = 1; y <= 5000; y++) print 1, 5000, y, y
+    for (x = 5001; x <= 10000; x++) print x, x, 1, 5000
+  }'
+}
+
+# A row and then a column are taken from what's left, so no two places are alike.
+nested() {
+  awk 'BEGIN { for (i = 1; i <= 5000; i++) { print i, 5000, i, i; print i, i, i + 1, 5001 } }'
+}
+
+# Lists the readouts by a key, which is an awk expression of the line's number.
+layout() {
+  awk "{ print $1, \$0 }" | sort -n | awk '{
+    printf "readout r%d DATASEC=[1:%d,1:%d] DETSEC=[%d:%d,%d:%d]\n",
+      NR, $3 - $2 + 1, $5 - $4 + 1, $2, $3, $4, $5
+  }'
+}
+
+for shape in grid turned nested; do
+  # Forward, backward, scattered, and each half with its even lines first.
+  for key in 'NR' '0 - NR' 'NR * 3571 % 10000' '(NR > 5000) * 20000 + NR % 2 * 10000 + NR'; do
+    echo "$shape, by $key"
+    $shape | layout "$key" > camera
+    timeout 30 "$PROGRAM" check camera > report
+    grep -qF 'from 10,000 readouts' report
+  done
+done
