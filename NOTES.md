@@ -17,7 +17,7 @@
 - A layout's lines end with LF or CR LF. Any other line break inside a line, such as a bare CR, is refused, even in a comment.
 - A readout's name is one word with no `=`, `#` or control character, and no two are the same. On the command line, a name that looks like an option needs `--` before it.
 - If both DATASEC and DETSEC run backward along an axis, the flips cancel. New strings keep each range's direction, though a range of one pixel has none.
-- A gap that isn't a rectangle is listed as several, and one that is may be too.
+- Gaps are listed by their lowest row, and then from left to right. A gap that isn't a rectangle is cut between rows, and listed as several.
 - A readout that overlaps several earlier ones gets one line, which names the first and counts the rest.
 - In a binned layout, `to-detector` prints the section of the detector that the raw pixel covers.
 - A crop's window is in unbinned detector pixels. It's refused if it runs backward, leaves the picture or splits a binned pixel.

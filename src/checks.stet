@@ -1,5 +1,6 @@
 // Finds what keeps a layout's pieces from forming one picture.
 
+import ./gaps
 import ./layouts { Binning, Layout, Readout }
 import ./sections { Pixel, Position, Section, Span }
 
@@ -82,34 +83,6 @@ fn overlaps(readouts: [Readout]) -> List<Problem> {
   found
 }
 
-// Cuts each place out of the picture, so the time doesn't depend on the number of pixels.
-pub fn gaps(layout: Layout) -> List<Section> {
-  claim every pixel: Pixel {
-    result.any(gap => gap.has(pixel))
-      == (layout.picture.has(pixel) and not is_covered(layout.readouts, pixel))
-  }
-
-  var left: List<Section> = [layout.picture]
-  for readout in layout.readouts { left = cut_out(left, readout.place) }
-
-  left
-}
-
-fn cut_out(parts: [Section], hole: Section) -> List<Section> {
-  claim every pixel: Pixel {
-    result.any(part => part.has(pixel))
-      == (parts.any(part => part.has(pixel)) and not hole.has(pixel))
-  }
-
-  var left = List<Section>()
-  for part in parts {
-    // Most parts miss the hole, and this saves making a list for each of them.
-    if part.meets(hole) { left.append(part.without(hole)) } else { left.push(part) }
-  }
-
-  left
-}
-
 pub fn problems(layout: Layout) -> List<Problem> {
   claim result.is_empty() == forms_one_picture(layout)
 
@@ -123,7 +96,7 @@ pub fn problems(layout: Layout) -> List<Problem> {
   }
 
   found.append(overlaps(layout.readouts))
-  holes = gaps(layout)
+  holes = gaps.uncovered(layout.picture, layout.readouts.map(readout => readout.place))
   if holes.first() is some(hole) {
     // No section is empty, so any gap has a pixel that isn't covered.
     spec corner = Pixel { x: hole.x.first, y: hole.y.first }

@@ -109,34 +109,6 @@ pub proof fn section_meaning(section: Section, other: Section, pixel: Pixel) {
       and section.has(Pixel { x: other.x.last, y: other.y.last }))
 }
 
-// What's left when a hole is cut out: the rows below and above it, and the pixels to either side.
-pub fn Section.without(self, hole: Section) -> List<Section> {
-  claim every pixel: Pixel {
-    result.any(part => part.has(pixel)) == (@has(pixel) and not hole.has(pixel))
-  }
-
-  if not @meets(hole) { return [self] }
-  cut = @common(hole)
-  var parts = List<Section>()
-  if @y.low() < cut.y.low() {
-    parts.push(Section { x: @x, y: Span { first: @y.low(), last: cut.y.low() - 1 } })
-  }
-
-  if @x.low() < cut.x.low() {
-    parts.push(Section { x: Span { first: @x.low(), last: cut.x.low() - 1 }, y: cut.y })
-  }
-
-  if cut.x.high() < @x.high() {
-    parts.push(Section { x: Span { first: cut.x.high() + 1, last: @x.high() }, y: cut.y })
-  }
-
-  if cut.y.high() < @y.high() {
-    parts.push(Section { x: @x, y: Span { first: cut.y.high() + 1, last: @y.high() } })
-  }
-
-  parts
-}
-
 // How pixels and sections are spelled. The writers give just this, and the readers undo it.
 pub spec fn spelled_pair(a: Int, separator: u8, b: Int) -> [u8] {
   signed_decimal(a) + [separator] + signed_decimal(b)
