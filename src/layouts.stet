@@ -99,7 +99,13 @@ pub Binning is Shown {
 pub Binning is FromText {
   misfit = "must be two factors from 1 up, such as 2x2"
 
-  fn read(text: Str) -> Binning? { parse_binning(text) }
+  fn read(text: Str) -> Binning? {
+    claim every binning: Binning {
+      if text == spelled_pair(binning.x, 'x', binning.y) { result == binning }
+    }
+
+    parse_binning(text)
+  }
 }
 
 fn read_section(keyword: Str, text: Str) -> Section {

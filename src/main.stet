@@ -8,6 +8,7 @@ import system
 import ./answers
 import ./binning { BinRefusal }
 import ./cameras { Camera, NotOnePicture }
+import ./checks { forms_one_picture }
 import ./cropping { CropRefusal }
 import ./layouts { Binning, Malformed }
 import ./mapping { Unmapped }
@@ -35,6 +36,13 @@ fn write(text: Str) { io.with_stdout(add => add(text)) }
 fn print(lines: Str) { write("{lines}\n") }
 
 fn load(file: cli.FileOrDash) -> Camera {
+  // The camera is just the layout that was read, and only a layout that fails the check is refused.
+  claim if succeeds {
+    any layouts.parse(_) returned layout { result.layout == layout }
+  }
+
+  claim every layouts.parse(_) returned layout { succeeds == forms_one_picture(layout) }
+
   contents = io.reader_or_stdin(file.path()).read_all()
   text = contents.utf8() else fail Malformed { line: none, message: "the layout isn't UTF-8 text" }
   cameras.assemble(layouts.parse(text))
@@ -87,6 +95,18 @@ fn run(command: Command) -> u8 {
       io.printed() == binning.bin(camera, factors).layout.spelled()
     }
   }
+
+  // Nothing else refuses a command, and no refusal comes after any output.
+  claim if fails {
+    load failed _
+      or write failed _
+      or answers.to_detector failed _
+      or answers.to_raw failed _
+      or cropping.crop failed _
+      or binning.bin failed _
+  }
+
+  claim if fails and not write failed _ and command is not :check(_) { io.printed() == "" }
 
   match command {
     :check(file) => return check(file)
