@@ -44,11 +44,7 @@ fn open_runs(places: [Section], columns: Span, row: Position) -> List<Span> {
 
   // Each column up to `done` is either covered or in a run.
   var runs = List<Span>(), done = columns.low() - 1
-  for index, place in places {
-    invariant every passed in places[..index] {
-      if passed.y.has(row) and passed.x.meets(columns) { passed.x.high() <= done }
-    }
-
+  for place in places {
     invariant every x: Position {
       runs.any(run => run.has(x))
         == (columns.has(x) and x <= done and not has_pixel(places, x, row))
