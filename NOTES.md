@@ -1,7 +1,8 @@
 # Notes
 
 ## Open questions
-- **Does each readout have a raw image of its own?** It's taken to, as in a FITS file with one extension for each. So a strip is only compared with its own readout's data. A camera that puts all its readouts in one raw frame can be checked and mapped, but one readout's strip over another's data goes unnoticed, and new strings don't pack the frame again.
+- **Does each readout have a raw image of its own?** It's taken to, as in a FITS file with one extension for each. So a strip is only compared with its own readout's data. A camera that puts all its readouts in one raw frame can be checked and mapped, but one readout's strip over another's data goes unnoticed, and new strings don't pack the frame again. They can even collide: with two readouts' data at columns 1 to 2048 and their strips after that, a crop to columns 1001 to 1100 puts the first one's strip inside the second one's data. The alternative is a line in the layout that says there's one frame.
+- **Should `picture` be required?** It's optional, and defaults to what the readouts reach. So examples/camera.txt still passes the check without its last line, as a camera half as wide. Requiring it would catch that, and would refuse layouts that pass today.
 - **Is every gap a fault?** It's taken to be, even the space between a mosaic's chips, so such a camera has to be given with its places side by side, or a chip at a time.
 - **What does a cropped or binned raw image look like?** The camera is taken to skip the rows and columns of data outside the window, and to bin the strip along with the data. Some controllers keep a fixed count of overscan pixels instead.
 

@@ -36,7 +36,7 @@ Build it with `stet release -o out/sections`, and put out/ on your PATH.
 
 `crop` and `bin` write a layout that any command can read, from a file or as `-`. The exit code is 1 for a failed check or a refusal, and 2 for input that can't be read or output that's lost. [NOTES.md](NOTES.md) has the finer rules.
 
-Time doesn't depend on the number of pixels, but grows with the square of the number of readouts: 3,000 take 0.03 s, and 100,000 about a minute.
+Time doesn't depend on the number of pixels, but grows with the square of the number of readouts, whatever their shape and order: 3,000 take 0.02 s, and 100,000 up to a minute.
 
 ## What's proved
 
@@ -50,6 +50,7 @@ The proofs begin with the layout and the arguments as they were read, and end wi
 - A crop is refused exactly when its window runs backward or leaves the picture, or a raw pixel holds light from both inside and outside it. The reason that it picks is true.
 - A cropped or binned layout passes the check too, its data lands on the detector where it did before, and each range of more than one pixel keeps its direction. `crop` and `bin` print just that layout's strings.
 - A cropped strip has every pixel of the old strip that's still read, and a binned strip has every block that's wholly inside the old one. Neither has any other pixel. The data begins in the new raw image where [NOTES.md](NOTES.md) says.
+- A command other than `check` prints nothing on standard output when it's refused.
 - A strip counts as lost exactly when its readout had one, is still read, and now has none.
 - A pixel, a section and a binning read back as they were written.
 - No number overflows, and no index is out of range.
@@ -58,7 +59,8 @@ The proofs begin with the layout and the arguments as they were read, and end wi
 
 - Reading the command line and a layout file: its lines, keywords, comments, padding and defaults, what's refused, and that a whole written layout reads back the same.
 - The wording of refusals, printing the warning for a lost strip, and the exit codes.
-- What `check` prints, including which problems it lists. They're compared with a model that counts pixels.
+- What `check` prints, including which problems it lists and how gaps are divided. They're compared with a model that counts pixels.
+- How the time grows.
 - That a crop keeps the readouts in their order.
 
 Generated cameras, with a strip on any side of the data or with none, also go through series of crops and binnings, and are compared with a model that keeps every pixel.
