@@ -216,7 +216,7 @@ fn bin_layout(layout: Layout, factors: Binning, block: Binning) -> Layout {
 
   readouts = layout.readouts.map(readout => bin_readout(readout, layout.binning, factors, block))
   prove every i in 0..readouts.size { readouts[i].place == layout.readouts[i].place }
-  Layout { picture: layout.picture, binning: block, readouts }
+  Layout { ..layout, binning: block, readouts }
 }
 
 // The factors apply to the pixels that the camera has now, which may be binned already.

@@ -247,7 +247,7 @@ pub fn crop(camera: Camera, window: Section) -> Camera {
     if readout.place.meets(window) { readouts.push(crop_readout(readout, layout.binning, window)) }
   }
 
-  cameras.from_sound(Layout { picture: window, binning: layout.binning, readouts })
+  cameras.from_sound(Layout { ..layout, picture: window, readouts })
 }
 
 pub fn CropRefusal.message(self) -> Text {

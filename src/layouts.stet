@@ -5,7 +5,7 @@ import ./sections { Pixel, Position, Section, Span, parse_pair, parse_section, s
 
 pub data Readout {
   name: Text,
-  data_section: Section,  // DATASEC, in the readout's own raw image
+  data_section: Section,  // DATASEC, in the readout's raw image
   strip: Section?,        // BIASSEC, in the same image
   place: Section,         // DETSEC, always in unbinned detector pixels
 }
@@ -18,6 +18,7 @@ pub const unbinned = Binning { x: 1, y: 1 }
 pub data Layout {
   picture: Section,  // the part of the detector that the readouts have to cover
   binning: Binning,
+  is_frame_shared: Bool,  // whether all the readouts are in one raw image, or each has its own
   readouts: List<Readout>,
 }
 
@@ -159,6 +160,7 @@ fn read_readout(text: Str) -> Readout {
 type Draft {
   picture: Section? = none,
   binning: Binning? = none,
+  is_frame_shared: Bool = false,
   readouts: Map<Text, Readout> = Map(),
 }
   claim every name, readout in @readouts { readout.name == name }
@@ -184,12 +186,18 @@ fn Draft.add_line(edit self, line: Str) {
       if @binning is not none { fail mistake("the binning is given twice") }
       @binning = parse_binning(rest) else fail mistake("binning needs two factors, such as 2x2")
     }
+    "frame" => {
+      if @is_frame_shared { fail mistake("the frame is given twice") }
+      if rest.trim() != "shared" { fail mistake("a frame line has to be `frame shared`") }
+      @is_frame_shared = true
+    }
     "readout" => {
       readout = read_readout(rest)
       if @readouts.has(readout.name) { fail mistake("two readouts are named {readout.name}") }
       @readouts[readout.name] = readout
     }
-    else => fail mistake("a line has to begin with picture, binning or readout")
+    else =>
+      fail mistake("a line has to begin with picture, binning or readout, or be `frame shared`")
   }
 }
 
@@ -210,7 +218,12 @@ pub fn parse(text: Str) -> Layout {
 
   readouts = draft.readouts.values()
   whole = extent(readouts) else fail Malformed { line: none, message: "there are no readouts" }
-  Layout { picture: draft.picture else whole, binning: draft.binning else unbinned, readouts }
+  Layout {
+    picture: draft.picture else whole,
+    binning: draft.binning else unbinned,
+    is_frame_shared: draft.is_frame_shared,
+    readouts,
+  }
 }
 
 spec fn Readout.spelled(self) -> [u8] {
@@ -226,11 +239,13 @@ spec fn Readout.spelled(self) -> [u8] {
 }
 
 pub spec fn Layout.spelled(self) -> [u8] {
+  frame: [u8] = if @is_frame_shared { "frame shared\n" } else { "" }
   "picture "
     + @picture.spelled()
     + "\nbinning "
     + spelled_pair(@binning.x, 'x', @binning.y)
     + "\n"
+    + frame
     + @readouts.flat_map(readout => readout.spelled())
 }
 
@@ -238,6 +253,7 @@ pub fn Layout.written(self) -> Text {
   claim result == @spelled()
 
   var text = "picture {@picture}\nbinning {@binning}\n"
+  if @is_frame_shared { text.add("frame shared\n") }
   for readout in @readouts {
     text.add("readout {readout.name} DATASEC={readout.data_section}")
     if readout.strip is some(strip) { text.add(" BIASSEC={strip}") }

@@ -30,7 +30,8 @@ const one = "readout a DATASEC=[1:2,1:2] DETSEC=[1:2,1:2]"
 
 test "a mistake is reported with its line" {
   expect complaint("# nothing\n") == "0: there are no readouts"
-  expect complaint("\n\namp a") == "3: a line has to begin with picture, binning or readout"
+  expect complaint("\n\namp a")
+    == "3: a line has to begin with picture, binning or readout, or be `frame shared`"
   expect complaint("{one}\n{one}") == "2: two readouts are named a"
   expect complaint("binning 1x1\nbinning 1x1") == "2: the binning is given twice"
   expect complaint("picture [1:2,1:2]\npicture [1:2,1:2]") == "2: the picture is given twice"
@@ -53,16 +54,30 @@ test "a mistake is reported with its line" {
     == "1: BIASSEC needs a section such as [2048:1025,1:4096], counted from 1"
 }
 
+test "the frame line may be anywhere, and is written after the binning" {
+  line = each("frame shared", " frame\tshared  # one image", "frame shared#")
+  expect parse(each("{line}\n{one}\nbinning 1x2", "binning 1x2\r\n{one}\r\n{line}\r\n")).written()
+    == "picture [1:2,1:2]\nbinning 1x2\nframe shared\n{one}\n"
+  expect not parse("# frame shared\n{one}").is_frame_shared
+}
+
+test "there's one frame line at most, and it says just that the frame is shared" {
+  expect complaint("frame shared\n{one}\nframe shared") == "3: the frame is given twice"
+  expect complaint("frame{each("", " # shared", " own", " Shared", " shared shared", " sharedx")}")
+    == "1: a frame line has to be `frame shared`"
+}
+
 test "a layout reads back as it was written" (
   first: Readout,
   more: [Readout],
   binning: Binning,
   picture: Section,
+  is_frame_shared: Bool,
 ) {
   var readouts = [first] + more
   for index, edit readout in readouts { readout.name = "é{index}" }
   forward = Section { x: picture.x.forward(), y: picture.y.forward() }
-  layout = Layout { picture: forward, binning, readouts }
+  layout = Layout { picture: forward, binning, is_frame_shared, readouts }
   expect parse(layout.written()) == layout
 }
 
