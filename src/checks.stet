@@ -1,5 +1,6 @@
 // Finds what keeps a layout's pieces from forming one picture.
 
+import ./frames { Clash, are_apart_in_frame }
 import ./gaps
 import ./layouts { Binning, Layout, Readout }
 import ./sections { Pixel, Position, Section, Span }
@@ -10,6 +11,7 @@ pub type Problem =
   | outside(Readout, picture: Section)
   | overlap(Overlap)
   | gap(Section)
+  | clash(Clash)
 
 // Only the first earlier readout is named, or a report could have a line for every pair.
 pub data Overlap { earlier: Text, later: Text, at: Section, others: Int }
@@ -36,6 +38,7 @@ pub spec fn forms_one_picture(layout: Layout) -> Bool {
     is_usable(readout, layout.binning) and layout.picture.contains(readout.place)
   })
     and are_apart(layout.readouts)
+    and (not layout.is_frame_shared or are_apart_in_frame(layout.readouts))
     and every pixel: Pixel {
       if layout.picture.has(pixel) { is_covered(layout.readouts, pixel) }
     }
@@ -104,6 +107,10 @@ pub fn problems(layout: Layout) -> List<Problem> {
   }
 
   found.append(holes.map(hole => Problem.gap(hole)))
+  if layout.is_frame_shared {
+    found.append(frames.clashes(layout.readouts).map(clash => Problem.clash(clash)))
+  }
+
   found
 }
 
@@ -120,5 +127,8 @@ pub fn Problem.message(self) -> Text {
       "overlap: readouts {earlier} and {later} both cover {at}{more}"
     }
     :gap(at) => "gap: no readout covers {at}"
+    :clash(Clash { earlier, earlier_part, later, later_part, at }) =>
+      "frame: the {earlier_part.word} of {earlier} and the {later_part.word} of {later} "
+        + "share raw {at}"
   }
 }

@@ -48,6 +48,18 @@ test "a readout's own faults" {
     == ["outside: readout a at [1:4,1:4] leaves the picture [2:4,1:4]"]
 }
 
+test "readouts that meet in several ways in a shared frame are reported by the first" {
+  (sections, meeting) = each(
+    ("DATASEC=[5:2,4:1] BIASSEC=[6:6,1:4]", "data of a and the data of b share raw [2:4,1:4]"),
+    ("DATASEC=[6:9,1:4] BIASSEC=[5:4,2:3]", "data of a and the strip of b share raw [4:4,2:3]"),
+    ("DATASEC=[6:9,1:4] BIASSEC=[5:5,1:4]", "strip of a and the data of b share raw [6:6,1:4]"),
+    ("DATASEC=[7:10,1:4] BIASSEC=[6:5,9:4]", "strip of a and the strip of b share raw [5:6,4:4]"),
+  )
+  text = "{left}readout b {sections} DETSEC=[5:8,1:4]"
+  expect report("frame shared\n{text}") == ["frame: the {meeting}"]
+  expect report(text).is_empty()
+}
+
 test "the largest numbers don't overflow" {
   all = "[1:{Int.max_value()},{Int.max_value()}:1]"
   expect report("readout a DATASEC={all} DETSEC={all}").is_empty()
@@ -173,6 +185,25 @@ fn model_overlap(pieces: [Piece], later: Int) -> Text? {
   "overlap: readouts r{first} and r{later} both cover {at}{more}"
 }
 
+fn model_parts(piece: Piece) -> List<(Text, Corners)> {
+  var parts: List<(Text, Corners)> = [("data", piece.data_at)]
+  if piece.strip is some(strip) { parts.push(("strip", strip)) }
+  parts
+}
+
+fn model_clash(pieces: [Piece], later: Int) -> Text? {
+  for earlier in 0..later {
+    for (first, a) in model_parts(pieces[earlier]) {
+      for (second, b) in model_parts(pieces[later]) {
+        at = shared_string(a, b) else continue
+        return "frame: the {first} of r{earlier} and the {second} of r{later} share raw {at}"
+      }
+    }
+  }
+
+  none
+}
+
 test "every fault of every readout is listed, in a model's words" (
   pieces: [Piece],
   right: Small,
@@ -193,4 +224,7 @@ test "every fault of every readout is listed, in a model's words" (
   }
 
   expect report(text).filter(line => not line.starts_with("gap: ")) == faults + overlap_lines
+
+  clash_lines = List.filled_by(pieces.size, index => index).filter_map(i => model_clash(pieces, i))
+  expect report("{text}frame shared") == report(text) + clash_lines
 }

@@ -1,6 +1,7 @@
 import server/scenarios { CommandResult, run_command }
 
 const camera: [u8] = embed "../examples/camera.txt"
+const shared_frame: [u8] = embed "../examples/shared.txt"
 
 const broken = """
   readout a DATASEC=[1:4,1:4] BIASSEC=[4:6,1:4] DETSEC=[1:4,1:4]
@@ -8,7 +9,7 @@ const broken = """
   """
 
 fn with_tool(scene: fn()) {
-  files: [(Str, [u8])] = [("camera", camera), ("broken", broken)]
+  files: [(Str, [u8])] = [("camera", camera), ("shared", shared_frame), ("broken", broken)]
   scenarios.run(main, autostart: false, files: files, scene)
 }
 
@@ -180,5 +181,41 @@ test "a comment doesn't hide the readouts after a bare CR" with scenarios {
       + "readout b DATASEC=[1:2,1:2] DETSEC=[2:3,1:2]  # right\r"
     expect run_command("check -", input: overlapping)
       == stops(2, "line 1: a line has to end with LF or CR LF, and no other line break")
+  })
+}
+
+test "check lists a shared frame's clashes last, and the other commands refuse it" with scenarios {
+  with_tool(() => {
+    input = """
+      frame shared
+      readout left DATASEC=[1:100,1:50] BIASSEC=[101:112,1:50] DETSEC=[1:100,1:50]
+      readout mid DATASEC=[111:210,1:50] BIASSEC=[211:220,1:50] DETSEC=[101:200,1:50]
+      readout right DATASEC=[100:1,1:50] BIASSEC=[101:120,1:50] DETSEC=[301:202,1:50]
+      """
+    expect run_command("check -", input: input) == CommandResult {
+      exit_code: 1,
+      stdout: "gap: no readout covers [201:201,1:50]\n"
+        + "frame: the strip of left and the data of mid share raw [111:112,1:50]\n"
+        + "frame: the data of left and the data of right share raw [1:100,1:50]\n",
+    }
+
+    for line in ["to-detector - left 1,1", "to-raw - 1,1", "crop - [1:2,1:2]", "bin - 1x1"] {
+      expect run_command(line, input: concat([camera, "frame shared"]))
+        == stops(1, "the pieces don't form one picture: `sections check` lists 1 problem")
+    }
+
+    expect run_command("check -", input: "frame")
+      == stops(2, "line 1: a frame line has to be `frame shared`")
+  })
+}
+
+test "a sound shared frame is checked and mapped like any other camera" with scenarios {
+  with_tool(() => {
+    expect run_command("check shared")
+      == prints("ok: one picture of [1:2048,1:64] from 2 readouts, binned 1x1")
+    expect run_command("to-raw shared 1025,7") == prints("right 1025,7")
+    expect run_command("to-detector shared right 2048,7") == prints("2048,7")
+    expect run_command("to-detector shared right 2049,7")
+      == stops(1, "raw pixel 2049,7 is outside the data section [2048:1025,1:64]")
   })
 }

@@ -29,6 +29,12 @@ pub fn to_detector(camera: Camera, raw: RawPixel) -> Section {
   spec source = camera.layout.readouts[raw.readout]
   claim succeeds == source.data_section.has(raw.pixel)
   claim if source.is_on_strip(raw.pixel) { fails }
+  claim if camera.layout.is_frame_shared {
+    every other in camera.layout.readouts {
+      if other.is_on_strip(raw.pixel) { fails }
+    }
+  }
+
   claim if succeeds {
     every pixel: Pixel {
       result.has(pixel) == source.shows(camera.layout.binning, raw.pixel, pixel)
@@ -61,6 +67,9 @@ pub fn to_raw(camera: Camera, pixel: Pixel) -> RawPixel {
 
   // No pixel of the picture comes from a calibration strip.
   claim if succeeds { not readouts[result.readout].is_on_strip(result.pixel) }
+  claim if succeeds and camera.layout.is_frame_shared {
+    every other in readouts { not other.is_on_strip(result.pixel) }
+  }
 
   index = camera.layout.readouts.find_where(readout => readout.place.has(pixel))
     else fail Unmapped.off_picture(pixel, camera.layout.picture)
