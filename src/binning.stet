@@ -4,6 +4,7 @@
 import ./axes { Axis }
 import ./cameras { Camera }
 import ./checks { forms_one_picture, is_usable }
+import ./frames { owns }
 import ./layouts { Binning, Layout, Readout }
 import ./mapping
 import ./sections { Pixel, Position, Section, Span }
@@ -11,6 +12,8 @@ import ./sections { Pixel, Position, Section, Span }
 pub type BinRefusal =
   | mixes_readouts(Source, Source)
   | uneven(picture: Section, current: Binning, factors: Binning)
+  | off_grid(first: Text, other: Text)
+  | mixes_raw_pixels(earlier: Text, later: Text)
 
 pub data Source { name: Text, pixel: Pixel }
 
@@ -203,11 +206,99 @@ fn is_even(section: Section, block: Binning) -> Bool {
   section.x.size() % block.x == 0 and section.y.size() % block.y == 0
 }
 
+// The readout's data begins at the edge of a block, where blocks line up with the `grid` section.
+spec fn is_lined_up(readout: Readout, grid: Section, factors: Binning) -> Bool {
+  (readout.data_section.x.low() - grid.x.low()) % factors.x == 0
+    and (readout.data_section.y.low() - grid.y.low()) % factors.y == 0
+}
+
+// This raw position is one of those that are combined into the new one.
+spec fn goes_into(raw: Int, grid: Span, factor: Position, position: Int) -> Bool {
+  block_start(grid, factor, position) <= raw < block_start(grid, factor, position) + factor
+}
+
+// The block holds a raw pixel of the readout's data or strip.
+spec fn reaches(readout: Readout, grid: Section, factors: Binning, block: Pixel) -> Bool {
+  any raw: Pixel {
+    owns(readout, raw)
+      and goes_into(raw.x, grid.x, factors.x, block.x)
+      and goes_into(raw.y, grid.y, factors.y, block.y)
+  }
+}
+
+spec fn share_raw_block(a: Readout, b: Readout, grid: Section, factors: Binning) -> Bool {
+  opaque
+  any block: Pixel {
+    reaches(a, grid, factors, block) and reaches(b, grid, factors, block)
+  }
+}
+
+// A shared frame can be binned on the grid of its first readout's data.
+spec fn fits_one_grid(readouts: [Readout], factors: Binning) -> Bool {
+  every later in 0..readouts.size {
+    grid = readouts[0].data_section
+    is_lined_up(readouts[later], grid, factors) and every earlier in 0..later {
+      not share_raw_block(readouts[earlier], readouts[later], grid, factors)
+    }
+  }
+}
+
+// The blocks that hold any of a raw span. It's none if all of it comes before the first whole one.
+fn touched_blocks(span: Span, grid: Span, factor: Position) -> Span? {
+  unused = (grid.low() - 1) % factor
+  if span.high() <= unused { return none }
+  Span {
+    first: max(span.low() - 1 - unused, 0) / factor + 1,
+    last: (span.high() - 1 - unused) / factor + 1,
+  }
+}
+
+fn touched_section(section: Section, grid: Section, factors: Binning) -> Section? {
+  Section {
+    x: try touched_blocks(section.x, grid.x, factors.x),
+    y: try touched_blocks(section.y, grid.y, factors.y),
+  }
+}
+
+// The readout as it would be if it were given every block that it has a raw pixel in.
+fn rounded_out(readout: Readout, grid: Section, factors: Binning) -> Readout {
+  proved require is_lined_up(readout, grid, factors)
+  claim result.name == readout.name
+  claim every block: Pixel {
+    owns(result, block) == reaches(readout, grid, factors, block)
+  }
+
+  Readout {
+    ..readout,
+    data_section: touched_section(readout.data_section, grid, factors)
+      else panic("data that's lined up begins in a whole block"),
+    strip: if readout.strip is some(strip) { touched_section(strip, grid, factors) } else { none },
+  }
+}
+
+// Refuses a binning that a shared frame can't take.
+fn check_one_grid(readouts: [Readout], factors: Binning) {
+  claim succeeds == fits_one_grid(readouts, factors)
+
+  first = readouts.first() else return
+  grid = first.data_section
+  for readout in readouts {
+    if (readout.data_section.x.low() - grid.x.low()) % factors.x != 0
+        or (readout.data_section.y.low() - grid.y.low()) % factors.y != 0 {
+      fail BinRefusal.off_grid(first.name, readout.name)
+    }
+  }
+
+  clashes = frames.clashes(readouts.map(readout => rounded_out(readout, grid, factors)))
+  if clashes.first() is some(clash) { fail BinRefusal.mixes_raw_pixels(clash.earlier, clash.later) }
+}
+
 fn bin_layout(layout: Layout, factors: Binning, block: Binning) -> Layout {
   proved require forms_one_picture(layout)
   proved require block.x == layout.binning.x * factors.x and block.y == layout.binning.y * factors.y
   proved require every readout in layout.readouts { is_even(readout.place, block) }
-  claim forms_one_picture(result)
+  proved require not layout.is_frame_shared or fits_one_grid(layout.readouts, factors)
+  claim forms_one_picture(result) and result.is_frame_shared == layout.is_frame_shared
   claim result.picture == layout.picture and result.binning == block
   claim result.readouts.size == layout.readouts.size
   claim every i in 0..layout.readouts.size {
@@ -229,13 +320,15 @@ pub fn bin(camera: Camera, factors: Binning) -> Camera {
       and before.picture.y.size() % height == 0
       and every readout in before.readouts {
         not is_mixed(readout.place, before.picture, width, height)
-      })
+      }
+      and (not before.is_frame_shared or fits_one_grid(before.readouts, factors)))
 
   claim if succeeds {
     after = result.layout
     after.picture == before.picture
       and after.binning.x == width
       and after.binning.y == height
+      and after.is_frame_shared == before.is_frame_shared
       and after.readouts.size == before.readouts.size
       and every i in 0..before.readouts.size {
         is_binned(after.readouts[i], after.binning, before.readouts[i], before.binning, factors)
@@ -274,6 +367,7 @@ pub fn bin(camera: Camera, factors: Binning) -> Camera {
   }
 
   if not is_even(layout.picture, block) { fail uneven }
+  if layout.is_frame_shared { check_one_grid(layout.readouts, factors) }
   cameras.from_sound(bin_layout(layout, factors, block))
 }
 
@@ -284,5 +378,9 @@ pub fn BinRefusal.message(self) -> Text {
     :uneven(picture, current, factors) =>
       "the picture's {picture.x.size() / current.x}x{picture.y.size() / current.y} pixels "
         + "don't divide into blocks of {factors}"
+    :off_grid(first, other) => "that binning's blocks line up with the data of readout {first}, "
+      + "and the data of readout {other} doesn't begin at the edge of one"
+    :mixes_raw_pixels(earlier, later) =>
+      "that binning would combine raw pixels of readouts {earlier} and {later}"
   }
 }

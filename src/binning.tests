@@ -46,3 +46,54 @@ test "the largest numbers bin without overflow" {
   expect binned("binning 1x2\nreadout a DATASEC=[1:1,1:2] DETSEC=[1:1,1:4]", 1, top)
     == "the picture's 1x2 pixels don't divide into blocks of 1x{top}"
 }
+
+// A shared frame of two readouts, each with 4x4 pixels of data.
+fn pair(a: Str, b: Str) -> Text {
+  "frame shared\nreadout a {a} DETSEC=[1:4,1:4]\nreadout b {b} DETSEC=[5:8,1:4]"
+}
+
+const mixed = "that binning would combine raw pixels of readouts a and b"
+
+test "a shared frame's data has to begin at the edges of the first readout's blocks" {
+  misplaced = each("[8:11,3:6]", "[11:8,3:6]", "[7:10,4:7]", "[3:6,11:8]", "[7:10,1:4]")
+  expect binned(pair("DATASEC=[3:6,3:6]", "DATASEC={misplaced}"), 4, 4)
+    == "that binning's blocks line up with the data of readout a, "
+      + "and the data of readout b doesn't begin at the edge of one"
+}
+
+test "the detector's refusals come before a shared frame's" {
+  misplaced = pair("DATASEC=[1:4,1:4]", "DATASEC=[6:9,2:5]")
+  expect binned(misplaced, 8, 2)
+    == "that binning would combine pixel 4,1 of readout a with pixel 5,1 of readout b"
+  expect binned(misplaced, 2, 3) == "the picture's 8x4 pixels don't divide into blocks of 2x3"
+}
+
+test "two strips can't be in one block, even if neither would keep it" {
+  strips = pair("DATASEC=[1:4,1:4] BIASSEC=[9:9,1:1]", "DATASEC=[5:8,1:4] BIASSEC=[12:12,4:4]")
+  expect binned(strips, 4, 4) == mixed
+  expect binned(strips, 4, 2).starts_with("binning 4x2\nframe shared\n")
+  expect binned(strips, 2, 4).starts_with("binning 2x4\nframe shared\n")
+}
+
+test "two strips may both be in what's dropped before the first whole block" {
+  expect binned(
+    pair("DATASEC=[11:8,1:4] BIASSEC=[1:1,1:4]", "DATASEC=[12:15,1:4] BIASSEC=[7:2,1:4]"),
+    4,
+    1,
+  ) == """
+    binning 4x1
+    frame shared
+    readout a DATASEC=[2:2,1:4] DETSEC=[1:4,1:4]
+    readout b DATASEC=[3:3,1:4] BIASSEC=[1:1,1:4] DETSEC=[5:8,1:4]
+    """
+}
+
+test "a shared frame's last block may end past the largest number" {
+  top = Int.max_value()
+  strips = pair(
+    "DATASEC=[1:4,1:4] BIASSEC=[{top}:{top},1:4]",
+    "DATASEC=[5:8,1:4] BIASSEC=[9:{top - 1},1:4]",
+  )
+  expect binned(strips, 4, 1) == mixed
+  expect binned(strips, each(1, 2), 1).starts_with("binning")
+}

@@ -8,6 +8,14 @@ const broken = """
   readout b DATASEC=[1:4,1:4] BIASSEC=[5:6,1:4] DETSEC=[9:6,1:4]
   """
 
+const quadrants = """
+  frame shared
+  readout ll DATASEC=[1:100,1:100] BIASSEC=[101:110,1:100] DETSEC=[1:100,1:100]
+  readout lr DATASEC=[220:121,1:100] BIASSEC=[111:120,1:100] DETSEC=[200:101,1:100]
+  readout ul DATASEC=[1:100,200:101] BIASSEC=[101:110,101:200] DETSEC=[1:100,200:101]
+  readout ur DATASEC=[220:121,200:101] BIASSEC=[111:120,101:200] DETSEC=[200:101,200:101]
+  """
+
 fn with_tool(scene: fn()) {
   files: [(Str, [u8])] = [("camera", camera), ("shared", shared_frame), ("broken", broken)]
   scenarios.run(main, autostart: false, files: files, scene)
@@ -217,5 +225,38 @@ test "a sound shared frame is checked and mapped like any other camera" with sce
     expect run_command("to-detector shared right 2048,7") == prints("2048,7")
     expect run_command("to-detector shared right 2049,7")
       == stops(1, "raw pixel 2049,7 is outside the data section [2048:1025,1:64]")
+  })
+}
+
+test "bin puts a shared frame on one grid, or names two readouts that it can't" with scenarios {
+  with_tool(() => {
+    expect run_command("bin - 2x4", input: quadrants) == prints("""
+      picture [1:200,1:200]
+      binning 2x4
+      frame shared
+      readout ll DATASEC=[1:50,1:25] BIASSEC=[51:55,1:25] DETSEC=[1:100,1:100]
+      readout lr DATASEC=[110:61,1:25] BIASSEC=[56:60,1:25] DETSEC=[200:101,1:100]
+      readout ul DATASEC=[1:50,50:26] BIASSEC=[51:55,26:50] DETSEC=[1:100,200:101]
+      readout ur DATASEC=[110:61,50:26] BIASSEC=[56:60,26:50] DETSEC=[200:101,200:101]
+      """)
+
+    touching_strips = """
+      frame shared
+      readout left DATASEC=[1:100,1:40] BIASSEC=[101:110,1:40] DETSEC=[1:100,1:40]
+      readout right DATASEC=[220:121,1:40] BIASSEC=[111:120,1:40] DETSEC=[200:101,1:40]
+      """
+    expect run_command("bin - 4x4", input: touching_strips)
+      == stops(1, "that binning would combine raw pixels of readouts left and right")
+
+    shifted = """
+      frame shared
+      readout left DATASEC=[1:100,1:40] BIASSEC=[101:104,1:40] DETSEC=[1:100,1:40]
+      readout right DATASEC=[106:205,1:40] BIASSEC=[206:209,1:40] DETSEC=[200:101,1:40]
+      """
+    expect run_command("bin - 2x2", input: shifted) == stops(
+      1,
+      "that binning's blocks line up with the data of readout left, "
+        + "and the data of readout right doesn't begin at the edge of one",
+    )
   })
 }
