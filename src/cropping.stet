@@ -1,11 +1,13 @@
-// Works out the strings of an exposure that reads only a window of the detector. Each readout skips
-// its rows and columns of data outside the window, and the rest of its raw image closes up.
+// Works out the strings of an exposure that reads only a window of the detector. Each raw image
+// skips the columns and rows whose data is all outside the window, and the rest of it closes up.
 
 import ./axes { Axis }
 import ./cameras { Camera }
 import ./checks { are_apart, is_covered, is_usable }
+import ./frames { are_apart_in_frame }
 import ./layouts { Binning, Layout, Readout, have_distinct_names }
 import ./sections { Pixel, Position, Section, Span }
+import ./skips { Skips }
 
 part proofs/cropping
 
@@ -13,26 +15,6 @@ pub type CropRefusal =
   | backward(window: Section)
   | off_picture(window: Section, picture: Section)
   | splits_pixels(name: Text, Binning)
-
-// How many raw positions of data are skipped at each end, along one axis of a raw image.
-data Skips { data_span: Span, below: Int, above: Int }
-  where 0 <= below, 0 <= above, below < data_span.size() - above
-
-// How many of the raw positions from 1 to this one are still read.
-fn Skips.read_up_to(self, position: Int) -> Int {
-  require position >= 0
-
-  skipped_below = (position - (@data_span.low() - 1)).clamp(0, @below)
-  skipped_above = (position - (@data_span.high() - @above)).clamp(0, @above)
-  position - skipped_below - skipped_above
-}
-
-// Where a raw span ends up. It's none if all of it is skipped.
-fn Skips.moved(self, span: Span) -> Span? {
-  before = @read_up_to(span.low() - 1)
-  end = @read_up_to(span.high())
-  if before < end { span.with_ends(before + 1, end) } else { none }
-}
 
 // Some raw position holds light from both inside and outside the window.
 spec fn is_split_axis(axis: Axis, window: Span) -> Bool {
@@ -56,88 +38,39 @@ fn splits_pixel(axis: Axis, window: Span) -> Bool {
     or (axis.place.high() - kept.high()) % axis.factor != 0
 }
 
-// The raw position that this one of the new axis had before the crop. What comes before the data
-// stays put, the data moves down by what's skipped below it, and the rest by all that's skipped.
-spec fn origin(new: Axis, axis: Axis, position: Int) -> Int {
-  if position < new.data_span.low() { return position }
-  if position > new.data_span.high() {
-    return position + axis.data_span.size() - new.data_span.size()
-  }
-
-  position + skipped_below(new, axis)
-}
-
-spec fn skipped_below(new: Axis, axis: Axis) -> Int {
-  if axis.is_flipped() {
-    (axis.place.high() - new.place.high()) / axis.factor
-  } else {
-    (new.place.low() - axis.place.low()) / axis.factor
-  }
-}
-
-// The new axis shows just the part of the place that's in the window, and each detector position
-// has the raw position that it had, less those that were skipped below it.
-spec fn is_cropped_axis(new: Axis, axis: Axis, window: Span) -> Bool {
-  opaque
-  new.place.forward() == axis.place.common(window)
-    and new.data_span.low() == axis.data_span.low()
-    and every raw: Position, detector: Position {
-      if axis.shows(raw, detector) and window.has(detector) {
-        new.shows(raw - skipped_below(new, axis), detector)
-      }
-    }
-}
-
-// This raw position of the new axis was in the span before the crop.
-spec fn comes_from(span: Span, new: Axis, axis: Axis, position: Int) -> Bool {
-  span.low() <= origin(new, axis, position) <= span.high()
-}
-
-// Returns the new axis, and what's left of the strip along it.
-fn crop_axis(axis: Axis, strip: Span?, window: Span) -> (Axis, Span?) {
+// The part of an axis that lands in the window, with the raw positions that it had before the crop.
+fn axis_in_window(axis: Axis, window: Span) -> Axis {
   proved require axis.fits() and axis.place.meets(window) and not splits_pixel(axis, window)
-  claim result.0.fits() and result.0.factor == axis.factor
-  claim is_cropped_axis(result.0, axis, window)
-  claim result.0.data_span.runs_like(axis.data_span) and result.0.place.runs_like(axis.place)
-  claim if result.1 is some(moved) { strip is some(span) and moved.runs_like(span) }
-  claim if result.1 is some(moved) {
-    strip is some(span) and (span.meets(axis.data_span) or not moved.meets(result.0.data_span))
-  }
-
-  claim every position: Position {
-    (result.1 is some(moved) and moved.has(position))
-      == (strip is some(span) and comes_from(span, result.0, axis, position))
+  claim result.fits() and result.factor == axis.factor
+  claim result.place.forward() == axis.place.common(window)
+  claim axis.data_span.contains(result.data_span)
+  claim result.data_span.runs_like(axis.data_span) and result.place.runs_like(axis.place)
+  claim every raw: Position, detector: Position {
+    result.shows(raw, detector) == (axis.shows(raw, detector) and window.has(detector))
   }
 
   kept = axis.place.common(window)
   low_end = (kept.low() - axis.place.low()) / axis.factor
   high_end = (axis.place.high() - kept.high()) / axis.factor
-  size = axis.data_span.size() - low_end - high_end
-  prove kept.size() == size * axis.factor
-  skips = if axis.is_flipped() {
-    Skips { data_span: axis.data_span, below: high_end, above: low_end }
-  } else {
-    Skips { data_span: axis.data_span, below: low_end, above: high_end }
-  }
-
-  low = axis.data_span.low()
-  cropped = Axis {
-    data_span: axis.data_span.with_ends(low, low + (size - 1)),
+  prove kept.size() == (axis.data_span.size() - low_end - high_end) * axis.factor
+  (below, above) = if axis.is_flipped() { (high_end, low_end) } else { (low_end, high_end) }
+  trimmed = Axis {
+    data_span: axis.data_span.with_ends(
+      axis.data_span.low() + below,
+      axis.data_span.high() - above,
+    ),
     place: axis.place.with_ends(kept.first, kept.last),
     factor: axis.factor,
   }
 
-  // The proof needs a long search without these steps.
-  prove skipped_below(cropped, axis) == skips.below
+  // The proof needs a long search without this step.
   prove every raw: Position, detector: Position {
-    if axis.shows(raw, detector) and window.has(detector) {
-      cropped.shows(raw - skips.below, detector)
-    }
+    trimmed.shows(raw, detector) == (axis.shows(raw, detector) and window.has(detector))
   } by {
-    still_shows(cropped, axis, skips, raw, detector)
+    still_shows(trimmed, axis, low_end, high_end, raw, detector)
   }
 
-  (cropped, if strip is some(span) { skips.moved(span) } else { none })
+  trimmed
 }
 
 // Some raw pixel holds light from both inside and outside the window.
@@ -161,39 +94,132 @@ fn splits_pixels(readout: Readout, binning: Binning, window: Section) -> Bool {
       or splits_pixel(readout.y_axis(binning), window.y))
 }
 
+// The readout with just its data in the window, before its raw image closes up.
+fn in_window(readout: Readout, binning: Binning, window: Section) -> Readout {
+  proved require is_usable(readout, binning)
+  proved require readout.place.meets(window) and not splits_pixels(readout, binning, window)
+
+  x = axis_in_window(readout.x_axis(binning), window.x)
+  y = axis_in_window(readout.y_axis(binning), window.y)
+  layouts.readout_from_axes(readout.name, x, y, readout.strip?.x, readout.strip?.y)
+}
+
+// What one raw image skips.
+data Cuts { columns: Skips, rows: Skips }
+
+spec fn lands_in(window: Section, readout: Readout, binning: Binning, raw: Pixel) -> Bool {
+  any pixel: Pixel { readout.shows(binning, raw, pixel) and window.has(pixel) }
+}
+
+// A column is skipped when it holds some readout's data, and none of the data in it lands in the
+// window. So is a row.
+spec fn are_cuts_for(cuts: Cuts, image: [Readout], binning: Binning, window: Section) -> Bool {
+  opaque
+  (every x: Position {
+    cuts.columns.has(x)
+      == ((any readout in image { readout.data_section.x.has(x) }) and not any readout in image {
+        any raw: Pixel { raw.x == x and lands_in(window, readout, binning, raw) }
+      })
+  })
+    and every y: Position {
+      cuts.rows.has(y)
+        == ((any readout in image { readout.data_section.y.has(y) }) and not any readout in image {
+          any raw: Pixel { raw.y == y and lands_in(window, readout, binning, raw) }
+        })
+    }
+}
+
+// `image` is all the readouts in one raw image, including any that the window misses.
+fn cuts_for(image: [Readout], binning: Binning, window: Section) -> Cuts {
+  proved require every readout in image {
+    is_usable(readout, binning) and not splits_pixels(readout, binning, window)
+  }
+
+  claim are_cuts_for(result, image, binning, window)
+
+  held = image.map(readout => readout.data_section)
+  wanted = image
+    .filter(readout => readout.place.meets(window))
+    .map(readout => in_window(readout, binning, window).data_section)
+  Cuts {
+    columns: Skips(held.map(section => section.x), wanted.map(section => section.x)),
+    rows: Skips(held.map(section => section.y), wanted.map(section => section.y)),
+  }
+}
+
+// Where a raw section ends up. It's none if all its columns or all its rows are skipped.
+fn Cuts.moved(self, section: Section) -> Section? {
+  Section { x: try @columns.moved(section.x), y: try @rows.moved(section.y) }
+}
+
+// The new axis shows just the part of the place that's in the window, and each detector position
+// has the raw position that it had, less those that were skipped below it.
+spec fn is_cropped_axis(new: Axis, axis: Axis, window: Span, skips: Skips) -> Bool {
+  opaque
+  new.place.forward() == axis.place.common(window) and every raw: Position, detector: Position {
+    if axis.shows(raw, detector) and window.has(detector) {
+      new.shows(skips.count_read(raw), detector)
+    }
+  }
+}
+
 // The new strip has every pixel of the old strip that's still read, and no other.
-spec fn is_cropped_strip(new: Readout, readout: Readout, binning: Binning) -> Bool {
+spec fn is_cropped_strip(new: Readout, readout: Readout, cuts: Cuts) -> Bool {
   opaque
   every pixel: Pixel {
     new.is_on_strip(pixel)
       == (readout.strip is some(strip)
-        and comes_from(strip.x, new.x_axis(binning), readout.x_axis(binning), pixel.x)
-        and comes_from(strip.y, new.y_axis(binning), readout.y_axis(binning), pixel.y))
+        and cuts.columns.comes_from(strip.x, pixel.x)
+        and cuts.rows.comes_from(strip.y, pixel.y))
   }
 }
 
-spec fn is_cropped(new: Readout, readout: Readout, binning: Binning, window: Section) -> Bool {
+spec fn is_cropped_by(
+  cuts: Cuts,
+  new: Readout,
+  readout: Readout,
+  binning: Binning,
+  window: Section,
+) -> Bool {
   opaque
   new.name == readout.name
     and new.keeps_directions(readout)
-    and is_cropped_strip(new, readout, binning)
+    and is_cropped_strip(new, readout, cuts)
     and readout.place.meets(window)
-    and is_cropped_axis(new.x_axis(binning), readout.x_axis(binning), window.x)
-    and is_cropped_axis(new.y_axis(binning), readout.y_axis(binning), window.y)
+    and is_cropped_axis(new.x_axis(binning), readout.x_axis(binning), window.x, cuts.columns)
+    and is_cropped_axis(new.y_axis(binning), readout.y_axis(binning), window.y, cuts.rows)
 }
 
-fn crop_readout(readout: Readout, binning: Binning, window: Section) -> Readout {
+spec fn begins_alike(new: Section, section: Section) -> Bool {
+  new.x.low() == section.x.low() and new.y.low() == section.y.low()
+}
+
+// In a raw image of its own, the data also begins where it did.
+spec fn is_cropped(new: Readout, readout: Readout, layout: Layout, window: Section) -> Bool {
+  opaque
+  image: [Readout] = if layout.is_frame_shared { layout.readouts } else { [readout] }
+  (layout.is_frame_shared or begins_alike(new.data_section, readout.data_section))
+    and any cuts: Cuts {
+      are_cuts_for(cuts, image, layout.binning, window)
+        and is_cropped_by(cuts, new, readout, layout.binning, window)
+    }
+}
+
+fn crop_readout(readout: Readout, binning: Binning, window: Section, cuts: Cuts) -> Readout {
   proved require is_usable(readout, binning)
   proved require readout.place.meets(window) and not splits_pixels(readout, binning, window)
-  claim is_usable(result, binning) and is_cropped(result, readout, binning, window)
+  claim is_usable(result, binning) and is_cropped_by(cuts, result, readout, binning, window)
   claim window.contains(result.place) and readout.place.contains(result.place)
   claim every pixel: Pixel {
     result.place.has(pixel) == (readout.place.has(pixel) and window.has(pixel))
   }
 
-  (x, strip_x) = crop_axis(readout.x_axis(binning), readout.strip?.x, window.x)
-  (y, strip_y) = crop_axis(readout.y_axis(binning), readout.strip?.y, window.y)
-  layouts.readout_from_axes(readout.name, x, y, strip_x, strip_y)
+  kept = in_window(readout, binning, window)
+  Readout {
+    ..kept,
+    data_section: cuts.moved(kept.data_section) else panic("data in the window isn't skipped"),
+    strip: if kept.strip is some(strip) { cuts.moved(strip) } else { none },
+  }
 }
 
 pub fn crop(camera: Camera, window: Section) -> Camera {
@@ -203,12 +229,14 @@ pub fn crop(camera: Camera, window: Section) -> Camera {
       and before.picture.contains(window)
       and not before.readouts.any(readout => is_split(readout, before.binning, window)))
   claim if succeeds {
-    result.layout.picture == window and result.layout.binning == before.binning
+    result.layout.picture == window
+      and result.layout.binning == before.binning
+      and result.layout.is_frame_shared == before.is_frame_shared
   }
 
   claim if succeeds {
     every new in result.layout.readouts {
-      any readout in before.readouts { is_cropped(new, readout, before.binning, window) }
+      any readout in before.readouts { is_cropped(new, readout, before, window) }
     }
   }
 
@@ -229,22 +257,34 @@ pub fn crop(camera: Camera, window: Section) -> Camera {
     fail CropRefusal.splits_pixels(split.name, layout.binning)
   }
 
+  shared_cuts = if layout.is_frame_shared {
+    some(cuts_for(layout.readouts, layout.binning, window))
+  } else {
+    none
+  }
+
   var readouts = List<Readout>()
   for index, readout in layout.readouts {
     invariant every new in readouts {
       any done in layout.readouts[..index] {
-        done.place.contains(new.place) and is_cropped(new, done, layout.binning, window)
+        done.place.contains(new.place) and is_cropped(new, done, layout, window)
       }
     }
 
     invariant are_apart(readouts) and have_distinct_names(readouts)
+    invariant not layout.is_frame_shared or are_apart_in_frame(readouts)
     invariant every pixel: Pixel {
       if window.has(pixel) and is_covered(layout.readouts[..index], pixel) {
         is_covered(readouts, pixel)
       }
     }
 
-    if readout.place.meets(window) { readouts.push(crop_readout(readout, layout.binning, window)) }
+    if not readout.place.meets(window) { continue }
+    readouts.push(match shared_cuts {
+      some(cuts) => crop_readout(readout, layout.binning, window, cuts)
+      none =>
+        crop_readout(readout, layout.binning, window, cuts_for([readout], layout.binning, window))
+    })
   }
 
   cameras.from_sound(Layout { ..layout, picture: window, readouts })

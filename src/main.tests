@@ -260,3 +260,67 @@ test "bin puts a shared frame on one grid, or names two readouts that it can't" 
     )
   })
 }
+
+test "crop closes up a shared frame as a whole" with scenarios {
+  with_tool(() => {
+    expect run_command("crop shared [1001:1100,1:64]") == prints("""
+      picture [1001:1100,1:64]
+      binning 1x1
+      frame shared
+      readout left DATASEC=[1:24,1:64] BIASSEC=[101:132,1:64] DETSEC=[1001:1024,1:64]
+      readout right DATASEC=[100:25,1:64] BIASSEC=[133:164,1:64] DETSEC=[1100:1025,1:64]
+      """)
+    expect run_command("crop - [76:125,91:130]", input: quadrants) == prints("""
+      picture [76:125,91:130]
+      binning 1x1
+      frame shared
+      readout ll DATASEC=[1:25,1:10] BIASSEC=[26:35,1:10] DETSEC=[76:100,91:100]
+      readout lr DATASEC=[70:46,1:10] BIASSEC=[36:45,1:10] DETSEC=[125:101,91:100]
+      readout ul DATASEC=[1:25,40:11] BIASSEC=[26:35,11:40] DETSEC=[76:100,130:101]
+      readout ur DATASEC=[70:46,40:11] BIASSEC=[36:45,11:40] DETSEC=[125:101,130:101]
+      """)
+  })
+}
+
+test "a shared frame keeps the strip's columns of a readout that's left out" with scenarios {
+  with_tool(() => {
+    expect run_command("crop - [151:200,181:200]", input: quadrants) == prints("""
+      picture [151:200,181:200]
+      binning 1x1
+      frame shared
+      readout ur DATASEC=[70:21,20:1] BIASSEC=[11:20,1:20] DETSEC=[200:151,200:181]
+      """)
+  })
+}
+
+test "a shared frame keeps a row that any readout has in the window" with scenarios {
+  with_tool(() => {
+    side_by_side = """
+      frame shared
+      readout lower DATASEC=[1:100,1:50] BIASSEC=[101:110,1:50] DETSEC=[1:100,1:50]
+      readout upper DATASEC=[111:210,1:50] BIASSEC=[211:220,1:50] DETSEC=[1:100,100:51]
+      """
+    expect run_command("crop - [11:30,41:80]", input: side_by_side) == prints("""
+      picture [11:30,41:80]
+      binning 1x1
+      frame shared
+      readout lower DATASEC=[1:20,21:30] BIASSEC=[21:30,1:30] DETSEC=[11:30,41:50]
+      readout upper DATASEC=[31:50,1:30] BIASSEC=[51:60,1:30] DETSEC=[11:30,80:51]
+      """)
+  })
+}
+
+test "a strip is lost with the columns of another readout's data" with scenarios {
+  with_tool(() => {
+    input = """
+      frame shared
+      readout a DATASEC=[1:4,1:2] BIASSEC=[5:8,3:3] DETSEC=[1:4,1:2]
+      readout b DATASEC=[5:8,1:2] DETSEC=[5:8,1:2]
+      """
+    expect run_command("crop - [1:4,1:2]", input: input) == CommandResult {
+      stdout: "picture [1:4,1:2]\nbinning 1x1\nframe shared\n"
+        + "readout a DATASEC=[1:4,1:2] DETSEC=[1:4,1:2]\n",
+      stderr: "sections: warning: nothing is left of readout a's calibration strip\n",
+    }
+  })
+}

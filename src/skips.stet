@@ -49,6 +49,21 @@ pub spec fn Skips.has(self, position: Int) -> Bool {
   @held.has(position) and not @wanted.has(position)
 }
 
+// How many of the raw positions from 1 to this one are still read.
+pub spec fn Skips.count_read(self, position: Int) -> Int {
+  if position <= 0 { 0 } else { @count_read(position - 1) + Int(not @has(position)) }
+}
+
+// This raw position is still read, and has the new number after the crop.
+pub spec fn Skips.takes(self, raw: Int, new: Int) -> Bool {
+  not @has(raw) and @count_read(raw) == new
+}
+
+// This new position was in the span before the crop.
+pub spec fn Skips.comes_from(self, span: Span, new: Int) -> Bool {
+  any raw: Position { span.has(raw) and @takes(raw, new) }
+}
+
 pub fn Skips.new(held: [Span], wanted: [Span]) -> Skips {
   proved require every position: Position {
     if is_in(wanted, position) { is_in(held, position) }
@@ -61,15 +76,21 @@ pub fn Skips.new(held: [Span], wanted: [Span]) -> Skips {
   Skips { held: Cover.of(held), wanted: Cover.of(wanted) }
 }
 
-// How many of the raw positions from 1 to this one are still read.
 fn Skips.read_up_to(self, position: Int) -> Int {
   require position >= 0
+  claim result == @count_read(position)
 
   position - @held.count_up_to(position) + @wanted.count_up_to(position)
 }
 
 // Where a raw span ends up. It's none if all of it is skipped.
 pub fn Skips.moved(self, span: Span) -> Span? {
+  claim every position: Position {
+    (result is some(moved) and moved.has(position)) == @comes_from(span, position)
+  }
+
+  claim if result is some(moved) { moved.runs_like(span) }
+
   before = @read_up_to(span.low() - 1)
   end = @read_up_to(span.high())
   if before < end { span.with_ends(before + 1, end) } else { none }

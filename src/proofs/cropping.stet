@@ -86,17 +86,23 @@ proof fn split_at(
 }
 
 // The data and the place lose the same whole pixels at each end, so what's left still lines up.
-proof fn still_shows(new: Axis, axis: Axis, skips: Skips, raw: Position, detector: Position) {
-  spec low_end = if axis.is_flipped() { skips.above } else { skips.below }
-  spec high_end = if axis.is_flipped() { skips.below } else { skips.above }
+proof fn still_shows(
+  new: Axis,
+  axis: Axis,
+  low_end: Int,
+  high_end: Int,
+  raw: Position,
+  detector: Position,
+) {
+  spec below = if axis.is_flipped() { high_end } else { low_end }
+  spec above = if axis.is_flipped() { low_end } else { high_end }
 
-  require axis.fits() and new.factor == axis.factor
+  require axis.fits() and new.factor == axis.factor and low_end >= 0 and high_end >= 0
   require new.place.low() == axis.place.low() + low_end * axis.factor
   require new.place.high() == axis.place.high() - high_end * axis.factor
-  require new.data_span.low() == axis.data_span.low()
-  require new.data_span.high() == axis.data_span.high() - skips.below - skips.above
+  require new.data_span.low() == axis.data_span.low() + below
+  require new.data_span.high() == axis.data_span.high() - above
   require new.data_span.runs_like(axis.data_span) and new.place.runs_like(axis.place)
-  require axis.shows(raw, detector) and new.place.has(detector)
 
-  claim new.shows(raw - skips.below, detector)
+  claim new.shows(raw, detector) == (axis.shows(raw, detector) and new.place.has(detector))
 }
