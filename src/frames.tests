@@ -1,0 +1,233 @@
+// Compares a shared frame's strings with a model that keeps every raw pixel of the one frame, and
+// crops and bins those by hand.
+import ./binning
+import ./cameras { Camera }
+import ./cropping
+import ./layouts { Binning }
+import ./sections { Span }
+
+// A raw pixel of data has the light of some detector pixels, and one of a strip has none.
+type Cell { owner: Text, light: List<(Int, Int)> }
+type Frame = Map<(Int, Int), Cell>
+
+type Length = Int where 1 <= it <= 2
+type Factor = Int where 1 <= it <= 3
+type Margin = Int where 0 <= it <= 3
+type Offset = Int where 0 <= it <= 7
+
+type Ways { across: Bool, up: Bool }  // whether each range runs backward
+type Strip { x: Offset, y: Offset, width: Offset, height: Offset, ways: Ways }
+
+// The data is a whole number of steps from the frame's margin, unless it's nudged.
+type Nudge = right | up
+type Chip { x: Margin, y: Margin, nudge: Nudge?, data_ways: Ways, place_ways: Ways, strip: Strip? }
+type Step = crop(left: Margin, right: Margin, bottom: Margin, top: Margin) | bin(Factor, Factor)
+
+// A rectangle, by how many columns and rows come before it.
+type Patch { x: Int, y: Int, width: Int, height: Int }
+
+fn Patch.pixel(self, ways: Ways, index: Int) -> (Int, Int) {
+  (column, row) = (index % @width, index / @width)
+  (
+    if ways.across { @x + @width - column } else { @x + 1 + column },
+    if ways.up { @y + @height - row } else { @y + 1 + row },
+  )
+}
+
+// In the order that a string with these directions gives them.
+fn Patch.pixels(self, ways: Ways) -> List<(Int, Int)> {
+  List.filled_by(@width * @height, index => @pixel(ways, index))
+}
+
+fn Patch.string(self, ways: Ways) -> Text {
+  (first, last) = (@pixel(ways, 0), @pixel(ways, @width * @height - 1))
+  "[{first.0}:{last.0},{first.1}:{last.1}]"
+}
+
+// Moves a patch to the right until it's clear of all that the frame has.
+fn slid(patch: Patch, frame: Frame, step: Int) -> Patch {
+  var free = patch
+  while free.pixels(Ways { across: false, up: false }).any(raw => frame.has(raw)) { free.x += step }
+  free
+}
+
+// Four chips, two by two on the detector, and anywhere in the frame.
+fn build(chips: [Chip; 4], sizes: [Length; 4], scale: Int, margins: [Margin; 2]) -> (Text, Frame) {
+  var text = "frame shared\n", frame = Frame()
+  for i, chip in chips {
+    owner = "r{i}"
+    place = Patch {
+      x: i % 2 * sizes[0] * scale,
+      y: i / 2 * sizes[2] * scale,
+      width: sizes[i % 2] * scale,
+      height: sizes[2 + i / 2] * scale,
+    }
+
+    x = margins[0] + chip.x * scale + Int(chip.nudge == :right)
+    y = margins[1] + chip.y * scale + Int(chip.nudge == :up)
+    lit = slid(Patch { ..place, x, y }, frame, scale)
+    for index, raw in lit.pixels(chip.data_ways) {
+      frame[raw] = Cell { owner, light: [place.pixel(chip.place_ways, index)] }
+    }
+
+    text.add("readout {owner} DATASEC={lit.string(chip.data_ways)}")
+    text.add(" DETSEC={place.string(chip.place_ways)}")
+    if chip.strip is some(strip) {
+      wanted = Patch { x: strip.x, y: strip.y, width: strip.width + 1, height: strip.height + 1 }
+      dark = slid(wanted, frame, 1)
+      for raw in dark.pixels(strip.ways) { frame[raw] = Cell { owner, light: [] } }
+      text.add(" BIASSEC={dark.string(strip.ways)}")
+    }
+
+    text.add("\n")
+  }
+
+  (text, frame)
+}
+
+// It's none if a raw pixel is only partly in the window.
+fn model_crop(frame: Frame, window: Section) -> Frame? {
+  var held = List<(Int, Int)>(), seen = List<(Int, Int)>(), owners = Set<Text>()
+  for raw, cell in frame {
+    if cell.light.is_empty() { continue }
+    held.push(raw)
+    inside = cell.light.count(
+      ((x, y)) => window.x.first <= x <= window.x.last and window.y.first <= y <= window.y.last
+    )
+    if inside == 0 { continue }
+    if inside < cell.light.size { return none }
+    seen.push(raw)
+    owners.add(cell.owner)
+  }
+
+  columns = Set.of(held.map(raw => raw.0)).difference(Set.of(seen.map(raw => raw.0)))
+  rows = Set.of(held.map(raw => raw.1)).difference(Set.of(seen.map(raw => raw.1)))
+  var cropped = Frame()
+  for (x, y), cell in frame {
+    if columns.has(x) or rows.has(y) or not owners.has(cell.owner) { continue }
+    if not cell.light.is_empty() and not seen.has((x, y)) { continue }
+    cropped[(x - columns.count(at => at < x), y - rows.count(at => at < y))] = cell
+  }
+
+  cropped
+}
+
+// It's none if a block has two readouts' pixels, or if any data isn't in a block of its own kind.
+fn model_bin(frame: Frame, width: Int, height: Int) -> Frame? {
+  first = try frame.values().map(cell => cell.owner).min()
+  (left, bottom) = try frame
+    .filter_map((raw, cell) => if cell.owner == first and cell.light.size > 0 { raw } else { none })
+    .min()
+  var blocks = Map<(Int, Int), List<Cell>>()
+  for (x, y), cell in frame {
+    block = (
+      (x - left).floor_div(width) + (left - 1) / width + 1,
+      (y - bottom).floor_div(height) + (bottom - 1) / height + 1,
+    )
+    blocks.get_or_insert(block, []).push(cell)
+  }
+
+  var binned = Frame()
+  for (x, y), cells in blocks {
+    lit = cells.count(cell => cell.light.size > 0)
+    if lit != 0 and lit != width * height { return none }
+    if x < 1 or y < 1 { continue }
+    owner = cells[0].owner
+    if cells.any(cell => cell.owner != owner) { return none }
+    if cells.size == width * height {
+      binned[(x, y)] = Cell { owner, light: cells.flat_map(cell => cell.light).sorted() }
+    }
+  }
+
+  binned
+}
+
+fn ordered(span: Span) -> List<Int> {
+  step = if span.last < span.first { -1 } else { 1 }
+  List.filled_by((span.last - span.first).abs() + 1, i => span.first + i * step)
+}
+
+// The frame that a layout's strings describe.
+fn described(camera: Camera) -> Frame {
+  var frame = Frame()
+  for readout in camera.layout.readouts {
+    columns = ordered(readout.place.x).chunks(camera.layout.binning.x).map(run => run.sorted())
+    rows = ordered(readout.place.y).chunks(camera.layout.binning.y).map(run => run.sorted())
+    for i, x in ordered(readout.data_section.x) {
+      for j, y in ordered(readout.data_section.y) {
+        expect not frame.has((x, y))
+        light = columns[i].flat_map(column => rows[j].map(row => (column, row)))
+        frame[(x, y)] = Cell { owner: readout.name, light }
+      }
+    }
+
+    strip = readout.strip else continue
+    for x in ordered(strip.x) {
+      for y in ordered(strip.y) {
+        expect not frame.has((x, y))
+        frame[(x, y)] = Cell { owner: readout.name, light: [] }
+      }
+    }
+  }
+
+  frame
+}
+
+// A range of one pixel has no direction.
+fn expect_ways(section: Section, ways: Ways) {
+  expect section.x.first == section.x.last or (section.x.first > section.x.last) == ways.across
+  expect section.y.first == section.y.last or (section.y.first > section.y.last) == ways.up
+}
+
+// Goes by the written text, since that's what a user gets.
+fn expect_same(written: Str, frame: Frame, chips: [Chip; 4]) {
+  camera = cameras.assemble(layouts.parse(written))
+  expect camera.layout.is_frame_shared and described(camera) == frame
+  expect camera.layout.readouts.map(readout => readout.name).is_sorted()
+  for readout in camera.layout.readouts {
+    chip = chips[readout.name[1] - '0']
+    expect_ways(readout.data_section, chip.data_ways)
+    expect_ways(readout.place, chip.place_ways)
+    if readout.strip is some(strip) and chip.strip is some(was) { expect_ways(strip, was.ways) }
+  }
+}
+
+fn trimmed(span: Span, low: Int, high: Int) -> Span {
+  if low + high >= span.size() { return span }
+  Span { first: span.first + low, last: span.last - high }
+}
+
+test "any crops and binnings of a shared frame agree with doing them to every pixel" (
+  chips: [Chip; 4],
+  sizes: [Length; 4],
+  scale: Factor,
+  margins: [Margin; 2],
+  steps: [Step; 4],
+) {
+  set_time_limit(120s)
+
+  // A common scale lets more binnings succeed.
+  (text, start) = build(chips, sizes, scale, margins)
+  var camera = cameras.assemble(layouts.parse(text)), frame = start
+  expect_same(text, frame, chips)
+  for step in steps {
+    var exposure: Camera? = none, expected: Frame? = none
+    match step {
+      :crop(left, right, bottom, top) => {
+        picture = camera.layout.picture
+        window = Section { x: trimmed(picture.x, left, right), y: trimmed(picture.y, bottom, top) }
+        exposure = some(cropping.crop(camera, window)) catch _ { none }
+        expected = model_crop(frame, window)
+      }
+      :bin(x, y) => {
+        exposure = some(binning.bin(camera, Binning { x, y })) catch _ { none }
+        expected = model_bin(frame, x, y)
+      }
+    }
+
+    expect (exposure is none) == (expected is none)
+    camera = exposure else continue
+    frame = expected else continue
+    expect_same(camera.layout.written(), frame, chips)
+  }
+}
