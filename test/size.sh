@@ -25,3 +25,20 @@ grep -v '^readout r101 ' camera > missing
 sed 's/DETSEC=.*/DETSEC=[1:512,1:2000]/' camera > piled
 [ "$("$PROGRAM" check piled | grep -c '^overlap')" = 9999 ]
 echo "10,000 readouts took $(( $(date +%s) - start )) s"
+
+# The same camera in one frame, with the readouts side by side, so no two have the same columns.
+awk 'BEGIN { print "frame shared" } {
+  x = substr($2, 2) * 576
+  printf "readout %s DATASEC=[%d:%d,1:2000] BIASSEC=[%d:%d,1:2000] %s\n",
+    $2, x + 11, x + 522, x + 523, x + 576, $5
+}' camera > shared
+
+start=$(date +%s)
+"$PROGRAM" check shared | grep -qF 'one picture of [1:51200,1:200000] from 10,000 readouts'
+"$PROGRAM" crop shared '[5:51196,5:199996]' | "$PROGRAM" bin - 4x4 > exposure
+[ "$("$PROGRAM" to-raw exposure 51196,199996)" = 'r9999 1439660,499' ]
+
+# When every readout has the same raw pixels, the report again has a line for each.
+{ echo 'frame shared'; cat camera; } > piled
+[ "$("$PROGRAM" check piled | grep -c '^frame')" = 9999 ]
+echo "10,000 readouts in one frame took $(( $(date +%s) - start )) s"
