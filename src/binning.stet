@@ -4,10 +4,12 @@
 import ./axes { Axis }
 import ./cameras { Camera }
 import ./checks { forms_one_picture, is_usable }
-import ./frames { owns }
+import ./frames { owns, share_raw_pixel }
 import ./layouts { Binning, Layout, Readout }
 import ./mapping
 import ./sections { Pixel, Position, Section, Span }
+
+part proofs/binning
 
 pub type BinRefusal =
   | mixes_readouts(Source, Source)
@@ -217,8 +219,14 @@ spec fn goes_into(raw: Int, grid: Span, factor: Position, position: Int) -> Bool
   block_start(grid, factor, position) <= raw < block_start(grid, factor, position) + factor
 }
 
+spec fn touches(span: Span, grid: Span, factor: Position, position: Int) -> Bool {
+  start = block_start(grid, factor, position)
+  start <= span.high() and span.low() < start + factor
+}
+
 // The block holds a raw pixel of the readout's data or strip.
 spec fn reaches(readout: Readout, grid: Section, factors: Binning, block: Pixel) -> Bool {
+  opaque
   any raw: Pixel {
     owns(readout, raw)
       and goes_into(raw.x, grid.x, factors.x, block.x)
@@ -243,8 +251,32 @@ spec fn fits_one_grid(readouts: [Readout], factors: Binning) -> Bool {
   }
 }
 
+spec fn is_off_grid(first: Str, other: Str, readouts: [Readout], factors: Binning) -> Bool {
+  opaque
+  any readout in readouts {
+    readouts[0].name == first
+      and readout.name == other
+      and not is_lined_up(readout, readouts[0].data_section, factors)
+  }
+}
+
+spec fn are_mixed(a: Str, b: Str, readouts: [Readout], factors: Binning) -> Bool {
+  opaque
+  any later in 0..readouts.size {
+    any earlier in 0..later {
+      readouts[earlier].name == a
+        and readouts[later].name == b
+        and share_raw_block(readouts[earlier], readouts[later], readouts[0].data_section, factors)
+    }
+  }
+}
+
 // The blocks that hold any of a raw span. It's none if all of it comes before the first whole one.
 fn touched_blocks(span: Span, grid: Span, factor: Position) -> Span? {
+  claim every position: Position {
+    (result is some(blocks) and blocks.has(position)) == touches(span, grid, factor, position)
+  }
+
   unused = (grid.low() - 1) % factor
   if span.high() <= unused { return none }
   Span {
@@ -266,6 +298,8 @@ fn rounded_out(readout: Readout, grid: Section, factors: Binning) -> Readout {
   claim result.name == readout.name
   claim every block: Pixel {
     owns(result, block) == reaches(readout, grid, factors, block)
+  } by {
+    reaches_by_axes(readout, grid, factors, block)
   }
 
   Readout {
@@ -279,6 +313,9 @@ fn rounded_out(readout: Readout, grid: Section, factors: Binning) -> Readout {
 // Refuses a binning that a shared frame can't take.
 fn check_one_grid(readouts: [Readout], factors: Binning) {
   claim succeeds == fits_one_grid(readouts, factors)
+  claim if fails { fails :off_grid(_, _) or fails :mixes_raw_pixels(_, _) }
+  claim if fails :off_grid(first, other) { is_off_grid(first, other, readouts, factors) }
+  claim if fails :mixes_raw_pixels(a, b) { are_mixed(a, b, readouts, factors) }
 
   first = readouts.first() else return
   grid = first.data_section
@@ -307,6 +344,30 @@ fn bin_layout(layout: Layout, factors: Binning, block: Binning) -> Layout {
 
   readouts = layout.readouts.map(readout => bin_readout(readout, layout.binning, factors, block))
   prove every i in 0..readouts.size { readouts[i].place == layout.readouts[i].place }
+  prove every later in 0..readouts.size {
+    every earlier in 0..later {
+      if layout.is_frame_shared { not share_raw_pixel(readouts[earlier], readouts[later]) }
+    }
+  } by {
+    grid = layout.readouts[0].data_section
+    stays_in_its_blocks(
+      readouts[earlier],
+      block,
+      layout.readouts[earlier],
+      layout.binning,
+      factors,
+      grid,
+    )
+    stays_in_its_blocks(
+      readouts[later],
+      block,
+      layout.readouts[later],
+      layout.binning,
+      factors,
+      grid,
+    )
+  }
+
   Layout { ..layout, binning: block, readouts }
 }
 
@@ -349,6 +410,14 @@ pub fn bin(camera: Camera, factors: Binning) -> Camera {
       and current == before.binning
       and asked == factors
       and (picture.x.size() % width != 0 or picture.y.size() % height != 0)
+  }
+
+  claim if fails :off_grid(first, other) {
+    before.is_frame_shared and is_off_grid(first, other, before.readouts, factors)
+  }
+
+  claim if fails :mixes_raw_pixels(a, b) {
+    before.is_frame_shared and are_mixed(a, b, before.readouts, factors)
   }
 
   layout = camera.layout

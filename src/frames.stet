@@ -47,6 +47,15 @@ fn meeting(a: Readout, b: Readout) -> (Part, Part, Section)? {
 // There's one for each readout that meets an earlier one, and it names the first of those.
 pub fn clashes(readouts: [Readout]) -> List<Clash> {
   claim result.is_empty() == are_apart_in_frame(readouts)
+  claim every clash in result {
+    any later in 0..readouts.size {
+      any earlier in 0..later {
+        readouts[earlier].name == clash.earlier
+          and readouts[later].name == clash.later
+          and share_raw_pixel(readouts[earlier], readouts[later])
+      }
+    }
+  }
 
   var found = List<Clash>()
   for index, later in readouts {

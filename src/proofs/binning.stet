@@ -1,0 +1,73 @@
+// Why readouts that share no block of a frame's grid share no raw pixel once they're binned.
+
+part of binning
+
+spec fn touches_both(section: Section, grid: Section, factors: Binning, block: Pixel) -> Bool {
+  touches(section.x, grid.x, factors.x, block.x) and touches(section.y, grid.y, factors.y, block.y)
+}
+
+proof fn reaches_by_axes(readout: Readout, grid: Section, factors: Binning, block: Pixel) {
+  claim reaches(readout, grid, factors, block)
+    == (touches_both(readout.data_section, grid, factors, block)
+      or (readout.strip is some(strip) and touches_both(strip, grid, factors, block)))
+
+  if touches_both(readout.data_section, grid, factors, block) {
+    reaches_at(readout, grid, factors, block, corner_in(readout.data_section, grid, factors, block))
+  } else if readout.strip is some(strip) and touches_both(strip, grid, factors, block) {
+    reaches_at(readout, grid, factors, block, corner_in(strip, grid, factors, block))
+  }
+}
+
+// The lowest raw pixel that's in both the section and the block.
+spec fn corner_in(section: Section, grid: Section, factors: Binning, block: Pixel) -> Pixel {
+  require touches_both(section, grid, factors, block)
+
+  Pixel {
+    x: max(section.x.low(), block_start(grid.x, factors.x, block.x)),
+    y: max(section.y.low(), block_start(grid.y, factors.y, block.y)),
+  }
+}
+
+proof fn reaches_at(readout: Readout, grid: Section, factors: Binning, block: Pixel, raw: Pixel) {
+  require owns(readout, raw)
+  require goes_into(raw.x, grid.x, factors.x, block.x)
+  require goes_into(raw.y, grid.y, factors.y, block.y)
+  claim reaches(readout, grid, factors, block)
+}
+
+proof fn same_blocks(span: Span, grid: Span, factor: Position) {
+  require (span.low() - grid.low()) % factor == 0
+  claim (span.low() - 1) % factor == (grid.low() - 1) % factor
+}
+
+proof fn data_stays(new: Axis, axis: Axis, factor: Position, position: Position) {
+  require new.fits() and axis.fits() and new.factor == axis.factor * factor
+  require is_binned_axis(new, axis, factor) and new.data_span.has(position)
+  claim touches(axis.data_span, axis.data_span, factor, position)
+
+  prove axis.data_span.size() == new.data_span.size() * factor
+}
+
+proof fn stays_in_its_blocks(
+  new: Readout,
+  size: Binning,
+  readout: Readout,
+  current: Binning,
+  factors: Binning,
+  grid: Section,
+) {
+  require is_usable(new, size) and is_usable(readout, current)
+  require size.x == current.x * factors.x and size.y == current.y * factors.y
+  require is_binned(new, size, readout, current, factors) and is_lined_up(readout, grid, factors)
+  claim every block: Pixel {
+    if owns(new, block) { reaches(readout, grid, factors, block) }
+  } by {
+    same_blocks(readout.data_section.x, grid.x, factors.x)
+    same_blocks(readout.data_section.y, grid.y, factors.y)
+    reaches_by_axes(readout, grid, factors, block)
+    if new.data_section.has(block) {
+      data_stays(new.x_axis(size), readout.x_axis(current), factors.x, block.x)
+      data_stays(new.y_axis(size), readout.y_axis(current), factors.y, block.y)
+    }
+  }
+}
