@@ -26,7 +26,7 @@ pub fn to_detector(camera: Camera, name: Str, raw: Pixel) -> Text {
   claim succeeds
     == layout.readouts.any(readout => readout.name == name and readout.data_section.has(raw))
   claim every readout in layout.readouts {
-    if readout.name == name and readout.is_on_strip(raw) { fails }
+    if (readout.name == name or layout.is_frame_shared) and readout.is_on_strip(raw) { fails }
   }
 
   claim if succeeds {
@@ -53,6 +53,7 @@ pub fn to_raw(camera: Camera, pixel: Pixel) -> Text {
         result == readout.name.bytes + " " + raw.spelled()
           and readout.shows(layout.binning, raw, pixel)
           and not readout.is_on_strip(raw)
+          and not (layout.is_frame_shared and layout.readouts.any(other => other.is_on_strip(raw)))
       }
     }
   }

@@ -3,11 +3,11 @@
 
 import ./axes { Axis }
 import ./cameras { Camera }
-import ./checks { are_apart, is_covered, is_usable }
-import ./frames { are_apart_in_frame }
+import ./checks { are_apart, forms_one_picture, is_covered, is_usable }
+import ./frames { are_apart_in_frame, owns, share_raw_pixel }
 import ./layouts { Binning, Layout, Readout, have_distinct_names }
 import ./sections { Pixel, Position, Section, Span }
-import ./skips { Skips }
+import ./skips { Skips, all_read, is_in, none_read, stay_apart }
 
 part proofs/cropping
 
@@ -38,6 +38,12 @@ fn splits_pixel(axis: Axis, window: Span) -> Bool {
     or (axis.place.high() - kept.high()) % axis.factor != 0
 }
 
+// This raw position holds light from inside the window.
+spec fn is_seen(axis: Axis, window: Span, raw: Position) -> Bool {
+  opaque
+  any detector: Position { axis.shows(raw, detector) and window.has(detector) }
+}
+
 // The part of an axis that lands in the window, with the raw positions that it had before the crop.
 fn axis_in_window(axis: Axis, window: Span) -> Axis {
   proved require axis.fits() and axis.place.meets(window) and not splits_pixel(axis, window)
@@ -47,6 +53,10 @@ fn axis_in_window(axis: Axis, window: Span) -> Axis {
   claim result.data_span.runs_like(axis.data_span) and result.place.runs_like(axis.place)
   claim every raw: Position, detector: Position {
     result.shows(raw, detector) == (axis.shows(raw, detector) and window.has(detector))
+  }
+
+  claim every raw: Position { result.data_span.has(raw) == is_seen(axis, window, raw) } by {
+    if result.data_span.has(raw) { shows_something(result, raw) }
   }
 
   kept = axis.place.common(window)
@@ -73,6 +83,77 @@ fn axis_in_window(axis: Axis, window: Span) -> Axis {
   trimmed
 }
 
+// The new axis shows just the part of the place that's in the window, and each detector position
+// has the raw position that it had, less those that were skipped below it.
+spec fn is_cropped_axis(new: Axis, axis: Axis, window: Span, skips: Skips) -> Bool {
+  opaque
+  new.place.forward() == axis.place.common(window)
+    and (every position: Position {
+      if new.data_span.has(position) { skips.comes_from(axis.data_span, position) }
+    })
+    and every raw: Position, detector: Position {
+      if axis.shows(raw, detector) and window.has(detector) {
+        new.shows(skips.count_read(raw), detector)
+      }
+    }
+}
+
+// Just the axis's own data outside the window is skipped.
+spec fn are_own_skips(skips: Skips, axis: Axis, window: Span) -> Bool {
+  every raw: Position {
+    skips.has(raw) == (axis.data_span.has(raw) and not is_seen(axis, window, raw))
+  }
+}
+
+// Returns the new axis, and what's left of the strip along it.
+fn crop_axis(axis: Axis, strip: Span?, window: Span, skips: Skips) -> (Axis, Span?) {
+  proved require axis.fits() and axis.place.meets(window) and not splits_pixel(axis, window)
+  proved require every raw: Position {
+    if is_seen(axis, window, raw) { not skips.has(raw) }
+  }
+
+  claim result.0.fits() and result.0.factor == axis.factor
+  claim is_cropped_axis(result.0, axis, window, skips)
+  claim if are_own_skips(skips, axis, window) { result.0.data_span.low() == axis.data_span.low() }
+  claim result.0.data_span.runs_like(axis.data_span) and result.0.place.runs_like(axis.place)
+  claim if result.1 is some(moved) { strip is some(span) and moved.runs_like(span) }
+  claim if result.1 is some(moved) {
+    strip is some(span) and (span.meets(axis.data_span) or not moved.meets(result.0.data_span))
+  } by {
+    if result.1 is some(moved) and strip is some(span) {
+      stay_apart(skips, span, axis.data_span, max(moved.low(), result.0.data_span.low()))
+    }
+  }
+
+  claim every position: Position {
+    (result.1 is some(moved) and moved.has(position))
+      == (strip is some(span) and skips.comes_from(span, position))
+  }
+
+  kept = axis_in_window(axis, window)
+  spec below = kept.data_span.low() - 1
+  proof all_read(skips, below, kept.data_span.high())
+  cropped = Axis {
+    ..kept,
+    data_span: skips.moved(kept.data_span) else panic("data in the window isn't skipped"),
+  }
+
+  prove every raw: Position, detector: Position {
+    if kept.shows(raw, detector) { cropped.shows(skips.count_read(raw), detector) }
+  } by {
+    all_read(skips, below, raw)
+  }
+
+  prove if are_own_skips(skips, axis, window) {
+    skips.count_read(below) == axis.data_span.low() - 1
+  } by {
+    all_read(skips, 0, axis.data_span.low() - 1)
+    none_read(skips, axis.data_span.low() - 1, below)
+  }
+
+  (cropped, if strip is some(span) { skips.moved(span) } else { none })
+}
+
 // Some raw pixel holds light from both inside and outside the window.
 spec fn is_split(readout: Readout, binning: Binning, window: Section) -> Bool {
   opaque
@@ -94,39 +175,30 @@ fn splits_pixels(readout: Readout, binning: Binning, window: Section) -> Bool {
       or splits_pixel(readout.y_axis(binning), window.y))
 }
 
-// The readout with just its data in the window, before its raw image closes up.
-fn in_window(readout: Readout, binning: Binning, window: Section) -> Readout {
-  proved require is_usable(readout, binning)
-  proved require readout.place.meets(window) and not splits_pixels(readout, binning, window)
-
-  x = axis_in_window(readout.x_axis(binning), window.x)
-  y = axis_in_window(readout.y_axis(binning), window.y)
-  layouts.readout_from_axes(readout.name, x, y, readout.strip?.x, readout.strip?.y)
-}
-
 // What one raw image skips.
 data Cuts { columns: Skips, rows: Skips }
 
-spec fn lands_in(window: Section, readout: Readout, binning: Binning, raw: Pixel) -> Bool {
-  any pixel: Pixel { readout.shows(binning, raw, pixel) and window.has(pixel) }
+// Some of the readout's data in this raw column lands in the window.
+spec fn wants_column(readout: Readout, binning: Binning, window: Section, x: Position) -> Bool {
+  readout.place.meets(window) and is_seen(readout.x_axis(binning), window.x, x)
+}
+
+spec fn wants_row(readout: Readout, binning: Binning, window: Section, y: Position) -> Bool {
+  readout.place.meets(window) and is_seen(readout.y_axis(binning), window.y, y)
 }
 
 // A column is skipped when it holds some readout's data, and none of the data in it lands in the
 // window. So is a row.
 spec fn are_cuts_for(cuts: Cuts, image: [Readout], binning: Binning, window: Section) -> Bool {
   opaque
-  (every x: Position {
-    cuts.columns.has(x)
-      == ((any readout in image { readout.data_section.x.has(x) }) and not any readout in image {
-        any raw: Pixel { raw.x == x and lands_in(window, readout, binning, raw) }
-      })
-  })
-    and every y: Position {
-      cuts.rows.has(y)
-        == ((any readout in image { readout.data_section.y.has(y) }) and not any readout in image {
-          any raw: Pixel { raw.y == y and lands_in(window, readout, binning, raw) }
-        })
-    }
+  every at: Position {
+    cuts.columns.has(at)
+        == (image.any(readout => readout.data_section.x.has(at))
+          and not image.any(readout => wants_column(readout, binning, window, at)))
+      and cuts.rows.has(at)
+        == (image.any(readout => readout.data_section.y.has(at))
+          and not image.any(readout => wants_row(readout, binning, window, at)))
+  }
 }
 
 // `image` is all the readouts in one raw image, including any that the window misses.
@@ -137,29 +209,24 @@ fn cuts_for(image: [Readout], binning: Binning, window: Section) -> Cuts {
 
   claim are_cuts_for(result, image, binning, window)
 
-  held = image.map(readout => readout.data_section)
-  wanted = image
-    .filter(readout => readout.place.meets(window))
-    .map(readout => in_window(readout, binning, window).data_section)
-  Cuts {
-    columns: Skips(held.map(section => section.x), wanted.map(section => section.x)),
-    rows: Skips(held.map(section => section.y), wanted.map(section => section.y)),
-  }
-}
-
-// Where a raw section ends up. It's none if all its columns or all its rows are skipped.
-fn Cuts.moved(self, section: Section) -> Section? {
-  Section { x: try @columns.moved(section.x), y: try @rows.moved(section.y) }
-}
-
-// The new axis shows just the part of the place that's in the window, and each detector position
-// has the raw position that it had, less those that were skipped below it.
-spec fn is_cropped_axis(new: Axis, axis: Axis, window: Span, skips: Skips) -> Bool {
-  opaque
-  new.place.forward() == axis.place.common(window) and every raw: Position, detector: Position {
-    if axis.shows(raw, detector) and window.has(detector) {
-      new.shows(skips.count_read(raw), detector)
+  var columns = List<Span>(), rows = List<Span>()
+  for index, readout in image {
+    invariant every x: Position {
+      is_in(columns, x) == image[..index].any(done => wants_column(done, binning, window, x))
     }
+
+    invariant every y: Position {
+      is_in(rows, y) == image[..index].any(done => wants_row(done, binning, window, y))
+    }
+
+    if not readout.place.meets(window) { continue }
+    columns.push(axis_in_window(readout.x_axis(binning), window.x).data_span)
+    rows.push(axis_in_window(readout.y_axis(binning), window.y).data_span)
+  }
+
+  Cuts {
+    columns: Skips(image.map(readout => readout.data_section.x), wanted: columns),
+    rows: Skips(image.map(readout => readout.data_section.y), wanted: rows),
   }
 }
 
@@ -208,18 +275,67 @@ spec fn is_cropped(new: Readout, readout: Readout, layout: Layout, window: Secti
 fn crop_readout(readout: Readout, binning: Binning, window: Section, cuts: Cuts) -> Readout {
   proved require is_usable(readout, binning)
   proved require readout.place.meets(window) and not splits_pixels(readout, binning, window)
+  proved require every at: Position {
+    not (wants_column(readout, binning, window, at) and cuts.columns.has(at))
+      and not (wants_row(readout, binning, window, at) and cuts.rows.has(at))
+  }
+
   claim is_usable(result, binning) and is_cropped_by(cuts, result, readout, binning, window)
+  claim if are_cuts_for(cuts, [readout], binning, window) {
+    begins_alike(result.data_section, readout.data_section)
+  }
+
+  claim result.name == readout.name
   claim window.contains(result.place) and readout.place.contains(result.place)
   claim every pixel: Pixel {
     result.place.has(pixel) == (readout.place.has(pixel) and window.has(pixel))
   }
 
-  kept = in_window(readout, binning, window)
-  Readout {
-    ..kept,
-    data_section: cuts.moved(kept.data_section) else panic("data in the window isn't skipped"),
-    strip: if kept.strip is some(strip) { cuts.moved(strip) } else { none },
+  (x, strip_x) = crop_axis(readout.x_axis(binning), readout.strip?.x, window.x, cuts.columns)
+  (y, strip_y) = crop_axis(readout.y_axis(binning), readout.strip?.y, window.y, cuts.rows)
+  layouts.readout_from_axes(readout.name, x, y, strip_x, strip_y)
+}
+
+fn crop_layout(layout: Layout, window: Section) -> Layout {
+  proved require forms_one_picture(layout) and have_distinct_names(layout.readouts)
+  proved require layout.picture.contains(window)
+  proved require every readout in layout.readouts {
+    not splits_pixels(readout, layout.binning, window)
   }
+
+  claim forms_one_picture(result) and have_distinct_names(result.readouts)
+  claim result.picture == window and result.binning == layout.binning
+  claim result.is_frame_shared == layout.is_frame_shared
+  claim every new in result.readouts {
+    any readout in layout.readouts { is_cropped(new, readout, layout, window) }
+  }
+
+  binning = layout.binning
+  kept = layout.readouts.filter(readout => readout.place.meets(window))
+  readouts = if layout.is_frame_shared {
+    cuts = cuts_for(layout.readouts, binning, window)
+    kept.map(readout => crop_readout(readout, binning, window, cuts))
+  } else {
+    kept.map(
+      readout => crop_readout(readout, binning, window, cuts_for([readout], binning, window))
+    )
+  }
+
+  prove are_apart(kept) and have_distinct_names(kept)
+  prove not layout.is_frame_shared or are_apart_in_frame(kept)
+  prove every i in 0..kept.size { readouts[i].name == kept[i].name }
+  prove every i in 0..kept.size { is_cropped(readouts[i], kept[i], layout, window) }
+  prove are_apart(readouts)
+  prove not layout.is_frame_shared or are_apart_in_frame(readouts)
+  prove every pixel: Pixel {
+    if window.has(pixel) { is_covered(kept, pixel) }
+  }
+
+  prove every pixel: Pixel {
+    if window.has(pixel) { is_covered(readouts, pixel) }
+  }
+
+  Layout { picture: window, binning, is_frame_shared: layout.is_frame_shared, readouts }
 }
 
 pub fn crop(camera: Camera, window: Section) -> Camera {
@@ -257,37 +373,7 @@ pub fn crop(camera: Camera, window: Section) -> Camera {
     fail CropRefusal.splits_pixels(split.name, layout.binning)
   }
 
-  shared_cuts = if layout.is_frame_shared {
-    some(cuts_for(layout.readouts, layout.binning, window))
-  } else {
-    none
-  }
-
-  var readouts = List<Readout>()
-  for index, readout in layout.readouts {
-    invariant every new in readouts {
-      any done in layout.readouts[..index] {
-        done.place.contains(new.place) and is_cropped(new, done, layout, window)
-      }
-    }
-
-    invariant are_apart(readouts) and have_distinct_names(readouts)
-    invariant not layout.is_frame_shared or are_apart_in_frame(readouts)
-    invariant every pixel: Pixel {
-      if window.has(pixel) and is_covered(layout.readouts[..index], pixel) {
-        is_covered(readouts, pixel)
-      }
-    }
-
-    if not readout.place.meets(window) { continue }
-    readouts.push(match shared_cuts {
-      some(cuts) => crop_readout(readout, layout.binning, window, cuts)
-      none =>
-        crop_readout(readout, layout.binning, window, cuts_for([readout], layout.binning, window))
-    })
-  }
-
-  cameras.from_sound(Layout { ..layout, picture: window, readouts })
+  cameras.from_sound(crop_layout(layout, window))
 }
 
 pub fn CropRefusal.message(self) -> Text {

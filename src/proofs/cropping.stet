@@ -106,3 +106,39 @@ proof fn still_shows(
 
   claim new.shows(raw, detector) == (axis.shows(raw, detector) and new.place.has(detector))
 }
+
+proof fn shows_something(axis: Axis, raw: Position) {
+  require axis.fits() and axis.data_span.has(raw)
+  claim any detector: Position { axis.shows(raw, detector) }
+
+  block = axis.to_detector(raw)
+  prove axis.shows(raw, block.first)
+}
+
+// A raw pixel that two new readouts had in common would come from one that the old ones had.
+proof fn readouts_stay_apart(
+  cuts: Cuts,
+  new_a: Readout,
+  a: Readout,
+  new_b: Readout,
+  b: Readout,
+  binning: Binning,
+  window: Section,
+) {
+  require is_cropped_by(cuts, new_a, a, binning, window)
+  require is_cropped_by(cuts, new_b, b, binning, window)
+
+  about is_cropped_by(cuts, new_a, a, binning, window),
+    is_cropped_by(cuts, new_b, b, binning, window)
+  claim if share_raw_pixel(new_a, new_b) { share_raw_pixel(a, b) }
+
+  prove every pixel: Pixel {
+    if owns(new_a, pixel) and owns(new_b, pixel) { share_raw_pixel(a, b) }
+  } by {
+    from_a = if new_a.is_on_strip(pixel) { a.strip else a.data_section } else { a.data_section }
+    from_b = if new_b.is_on_strip(pixel) { b.strip else b.data_section } else { b.data_section }
+    stay_apart(cuts.columns, from_a.x, from_b.x, pixel.x)
+    stay_apart(cuts.rows, from_a.y, from_b.y, pixel.y)
+    prove from_a.meets(from_b)
+  }
+}
