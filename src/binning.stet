@@ -295,6 +295,7 @@ fn touched_section(section: Section, grid: Section, factors: Binning) -> Section
 // The readout as it would be if it were given every block that it has a raw pixel in.
 fn rounded_out(readout: Readout, grid: Section, factors: Binning) -> Readout {
   proved require is_lined_up(readout, grid, factors)
+  claim never panics
   claim result.name == readout.name
   claim every block: Pixel {
     owns(result, block) == reaches(readout, grid, factors, block)
@@ -302,6 +303,8 @@ fn rounded_out(readout: Readout, grid: Section, factors: Binning) -> Readout {
     reaches_by_axes(readout, grid, factors, block)
   }
 
+  proof same_blocks(readout.data_section.x, grid.x, factors.x)
+  proof same_blocks(readout.data_section.y, grid.y, factors.y)
   Readout {
     ..readout,
     data_section: touched_section(readout.data_section, grid, factors)

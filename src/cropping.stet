@@ -112,6 +112,7 @@ fn crop_axis(axis: Axis, strip: Span?, window: Span, skips: Skips) -> (Axis, Spa
     if is_seen(axis, window, raw) { not skips.has(raw) }
   }
 
+  claim never panics
   claim result.0.fits() and result.0.factor == axis.factor
   claim is_cropped_axis(result.0, axis, window, skips)
   claim if are_own_skips(skips, axis, window) { result.0.data_span.low() == axis.data_span.low() }
