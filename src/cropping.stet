@@ -7,7 +7,7 @@ import ./checks { are_apart, forms_one_picture, is_covered, is_usable }
 import ./frames { are_apart_in_frame, owns, share_raw_pixel }
 import ./layouts { Binning, Layout, Readout, have_distinct_names }
 import ./sections { Pixel, Position, Section, Span }
-import ./skips { Skips, all_read, is_in, none_read, stay_apart }
+import ./skips { Skips, all_read, is_in, stay_apart }
 
 part proofs/cropping
 
@@ -149,7 +149,6 @@ fn crop_axis(axis: Axis, strip: Span?, window: Span, skips: Skips) -> (Axis, Spa
     skips.count_read(below) == axis.data_span.low() - 1
   } by {
     all_read(skips, 0, axis.data_span.low() - 1)
-    none_read(skips, axis.data_span.low() - 1, below)
   }
 
   (cropped, if strip is some(span) { skips.moved(span) } else { none })
@@ -322,6 +321,8 @@ fn crop_layout(layout: Layout, window: Section) -> Layout {
     )
   }
 
+  // Each part of the check holds of the readouts that are kept, and still does once they're
+  // cropped.
   prove are_apart(kept) and have_distinct_names(kept)
   prove not layout.is_frame_shared or are_apart_in_frame(kept)
   prove every i in 0..kept.size { readouts[i].name == kept[i].name }

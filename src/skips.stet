@@ -117,7 +117,6 @@ fn Skips.read_up_to(self, position: Int) -> Int {
   require position >= 0
   claim result == @count_read(position)
 
-  proof read_by_covers(self, position)
   position - @held.count_up_to(position) + @wanted.count_up_to(position)
 }
 

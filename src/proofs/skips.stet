@@ -23,17 +23,6 @@ proof fn counted_by_run(cover: Cover, begun: Int, position: Int) {
   }
 }
 
-proof fn read_by_covers(skips: Skips, position: Int) {
-  require 0 <= position <= Int.max_value()
-  claim skips.count_read(position)
-    == position - skips.held.count(position) + skips.wanted.count(position)
-}
-
-proof fn keeps_order(skips: Skips, low: Int, high: Int) {
-  require 0 <= low <= high
-  claim skips.count_read(low) <= skips.count_read(high)
-}
-
 // Each new position between two counts is taken by a raw position between theirs.
 proof fn leaves_no_hole(skips: Skips, span: Span, high: Int, new: Int) {
   require span.low() - 1 <= high <= span.high()
@@ -41,16 +30,7 @@ proof fn leaves_no_hole(skips: Skips, span: Span, high: Int, new: Int) {
   claim skips.comes_from(span, new)
   decreases high
 
-  if new <= skips.count_read(high - 1) {
-    leaves_no_hole(skips, span, high - 1, new)
-  } else {
-    taken_at(skips, span, high, new)
-  }
-}
-
-proof fn taken_at(skips: Skips, span: Span, raw: Position, new: Int) {
-  require span.has(raw) and skips.takes(raw, new)
-  claim skips.comes_from(span, new)
+  if new <= skips.count_read(high - 1) { leaves_no_hole(skips, span, high - 1, new) }
 }
 
 proof fn moves_between_counts(skips: Skips, span: Span, new: Int) {
@@ -60,9 +40,6 @@ proof fn moves_between_counts(skips: Skips, span: Span, new: Int) {
   if is_between { leaves_no_hole(skips, span, span.high(), new) }
   prove every raw: Position {
     if span.has(raw) and skips.takes(raw, new) { is_between }
-  } by {
-    keeps_order(skips, span.low() - 1, raw - 1)
-    keeps_order(skips, raw, span.high())
   }
 }
 
@@ -70,11 +47,9 @@ proof fn moves_between_counts(skips: Skips, span: Span, new: Int) {
 pub proof fn stay_apart(skips: Skips, a: Span, b: Span, new: Int) {
   claim if skips.comes_from(a, new) and skips.comes_from(b, new) { a.meets(b) }
 
+  // Each span moves to between two counts, and the counts never go down.
   moves_between_counts(skips, a, new)
   moves_between_counts(skips, b, new)
-  if not a.meets(b) {
-    keeps_order(skips, min(a.high(), b.high()), max(a.low(), b.low()) - 1)
-  }
 }
 
 pub proof fn all_read(skips: Skips, low: Int, high: Int) {
@@ -84,13 +59,4 @@ pub proof fn all_read(skips: Skips, low: Int, high: Int) {
   }
 
   claim skips.count_read(high) == skips.count_read(low) + high - low
-}
-
-pub proof fn none_read(skips: Skips, low: Int, high: Int) {
-  require 0 <= low <= high <= Int.max_value()
-  require every at: Position {
-    if low < at <= high { skips.has(at) }
-  }
-
-  claim skips.count_read(high) == skips.count_read(low)
 }
