@@ -11,10 +11,11 @@ Build it with `stet release -o out/sections`, and put out/ on your PATH.
     readout left  DATASEC=[1:1024,1:4096] BIASSEC=[1025:1056,1:4096] DETSEC=[1:1024,1:4096]
     readout right DATASEC=[1:1024,1:4096] BIASSEC=[1025:1056,1:4096] DETSEC=[2048:1025,1:4096]
 
-`DATASEC` is the data in that readout's own raw image, and `BIASSEC` is its calibration strip, if it has one. `DETSEC` is its place on the detector, always in unbinned pixels. Ranges count from one, include both ends, and run backward to mean a flip. `#` begins a comment. Two more lines are optional:
+`DATASEC` is the data in that readout's own raw image, and `BIASSEC` is its calibration strip, if it has one. `DETSEC` is its place on the detector, always in unbinned pixels. Ranges count from one, include both ends, and run backward to mean a flip. `#` begins a comment. Three more lines are optional:
 
 - `picture [1:2048,1:4096]` is the part of the detector that has to be covered. The default runs from 1,1 to the farthest place, so give it to catch readouts that are missing from the far edge.
 - `binning 2x2` says that the raw images are binned already.
+- `frame shared` says that every `DATASEC` and `BIASSEC` is in the same raw image. See [One raw frame](#one-raw-frame).
 
 ## Commands
 
@@ -36,20 +37,47 @@ Build it with `stet release -o out/sections`, and put out/ on your PATH.
 
 `crop` and `bin` write a layout that any command can read, from a file or as `-`. The exit code is 1 for a failed check or a refusal, and 2 for input that can't be read or output that's lost. [NOTES.md](NOTES.md) has the finer rules.
 
-Time doesn't depend on the number of pixels, but grows with the square of the number of readouts, whatever their shape and order: 3,000 take 0.02 s, and 100,000 up to a minute.
+Time doesn't depend on the number of pixels, but grows with the square of the number of readouts, whatever their shape and order: 3,000 take 0.02 s, and 100,000 up to a minute. A shared frame takes two to four times as long.
+
+## One raw frame
+
+In [examples/shared.txt](examples/shared.txt), both readouts write to one raw image, with all the data first and then the two strips:
+
+    frame shared
+    readout left  DATASEC=[1:1024,1:64]    BIASSEC=[2049:2080,1:64] DETSEC=[1:1024,1:64]
+    readout right DATASEC=[2048:1025,1:64] BIASSEC=[2081:2112,1:64] DETSEC=[2048:1025,1:64]
+
+Then no raw pixel may belong to two readouts, and `crop` and `bin` work on the whole frame:
+
+    $ sed 's/2049:2080/2047:2080/' examples/shared.txt | sections check -
+    frame: the strip of left and the data of right share raw [2047:2048,1:64]
+    $ sections crop examples/shared.txt '[1001:1100,1:64]'
+    picture [1001:1100,1:64]
+    binning 1x1
+    frame shared
+    readout left DATASEC=[1:24,1:64] BIASSEC=[101:132,1:64] DETSEC=[1001:1024,1:64]
+    readout right DATASEC=[100:25,1:64] BIASSEC=[133:164,1:64] DETSEC=[1100:1025,1:64]
+    $ sections bin examples/shared.txt 64x1
+    sections: that binning would combine raw pixels of readouts left and right
+
+**The limit.** Controllers differ in what they skip and how they bin a strip, and a layout can't say which. So the new strings are only right for a controller that follows these two rules:
+
+- **A crop** skips a raw column when it holds some readout's data, and none of the data in it lands in the window. It skips a raw row in the same way. Every other column and row stays, in order, even one that holds only the strip of a readout that's left out.
+- **A binning** puts the whole frame, strips too, on one grid of blocks that's lined up with the first readout's data. Columns and rows before the first whole block are dropped. It's refused if another readout's data doesn't begin at a block's edge, or if a block would hold raw pixels of two readouts, even if both are strips.
 
 ## What's proved
 
 The proofs begin with the layout and the arguments as they were read, and end with the text on standard output.
 
-- A layout passes the check exactly when each pixel of the picture is in one readout's place, no place leaves the picture, each readout's data is the size of its place after binning, and no strip overlaps its own readout's data. No two of its readouts share a name.
+- A layout passes the check exactly when each pixel of the picture is in one readout's place, no place leaves the picture, each readout's data is the size of its place after binning, no strip overlaps its own readout's data, and in a shared frame no raw pixel belongs to two readouts. No two of its readouts share a name.
 - `to-detector` answers exactly when the named readout has data at that pixel, and prints just the detector pixels that it holds: one pixel if there's no binning, and otherwise a section. `to-raw` answers for every pixel of the picture, with the name and the raw pixel that hold it.
 - Every pixel of data maps to the detector and back to itself. Without binning, `to-raw` can read the pixel that `to-detector` printed, and prints the name and the pixel that you began with.
-- No pixel of the picture maps to a calibration strip, and a strip's pixel never maps to the detector.
-- A binning is refused exactly when it would combine pixels from two readouts, or doesn't divide the picture evenly. The reason that it picks is true, so two pixels that it blames share a block and come from the two different readouts that it names.
+- No pixel of the picture maps to a calibration strip, and a strip's pixel never maps to the detector. In a shared frame, that goes for every readout's strip.
+- A binning is refused exactly when it would combine pixels from two readouts, or doesn't divide the picture evenly, or in a shared frame when a readout's data is off the first one's grid or a block would hold raw pixels of two readouts. The reason that it picks is true, and so are the two readouts and any pixels that it names.
 - A crop is refused exactly when its window runs backward or leaves the picture, or a raw pixel holds light from both inside and outside it. The reason that it picks is true.
-- A cropped or binned layout passes the check too, its data lands on the detector where it did before, and each range of more than one pixel keeps its direction. `crop` and `bin` print just that layout's strings.
-- A cropped strip has every pixel of the old strip that's still read, and a binned strip has every block that's wholly inside the old one. Neither has any other pixel. The data begins in the new raw image where [NOTES.md](NOTES.md) says.
+- A cropped or binned layout passes the check too, as a shared frame exactly if the old one was, its data lands on the detector where it did before, and each range of more than one pixel keeps its direction. `crop` and `bin` print just that layout's strings.
+- A crop skips just the raw columns and rows that hold data and have none of it in the window, judged over the whole frame if it's shared. The others keep their order, with no space between them.
+- A cropped strip has every pixel of the old strip that's still read, and a binned strip has every block that's wholly inside the old one. Neither has any other pixel. The data lies in the new raw image where [NOTES.md](NOTES.md) says.
 - A command other than `check` prints nothing on standard output when it's refused.
 - A strip counts as lost exactly when its readout had one, is still read, and now has none.
 - A pixel, a section and a binning read back as they were written.
@@ -58,9 +86,9 @@ The proofs begin with the layout and the arguments as they were read, and end wi
 ## What's only tested
 
 - Reading the command line and a layout file: its lines, keywords, comments, padding and defaults, what's refused, and that a whole written layout reads back the same.
-- The wording of refusals, printing the warning for a lost strip, and the exit codes.
+- The wording of refusals, which one is given when several are true, printing the warning for a lost strip, and the exit codes.
 - What `check` prints, including which problems it lists and how gaps are divided. They're compared with a model that counts pixels.
 - How the time grows.
 - That a crop keeps the readouts in their order.
 
-Generated cameras, with a strip on any side of the data or with none, also go through series of crops and binnings, and are compared with a model that keeps every pixel.
+Generated cameras, with a strip on any side of the data or with none, also go through series of crops and binnings, and are compared with a model that keeps every pixel. So do generated shared frames, with their data and strips scattered over the frame.
