@@ -337,7 +337,7 @@ fn crop_layout(layout: Layout, window: Section) -> Layout {
     if window.has(pixel) { is_covered(readouts, pixel) }
   }
 
-  Layout { picture: window, binning, is_frame_shared: layout.is_frame_shared, readouts }
+  Layout { ..layout, picture: window, readouts }
 }
 
 pub fn crop(camera: Camera, window: Section) -> Camera {

@@ -10,6 +10,9 @@ pub data Readout {
   place: Section,         // DETSEC, always in unbinned detector pixels
 }
 
+// One chip of a mosaic. Its own pixel 1,1 is at the first number of each range of its place.
+pub data Chip { name: Text, place: Section }
+
 // How many detector pixels make one raw pixel, along each axis.
 pub data Binning { x: Position, y: Position }
 
@@ -19,12 +22,19 @@ pub data Layout {
   picture: Section,  // the part of the detector that the readouts have to cover
   binning: Binning,
   is_frame_shared: Bool,  // whether all the readouts are in one raw image, or each has its own
+  chips: List<Chip>,      // empty unless the camera is a mosaic
   readouts: List<Readout>,
 }
 
 pub spec fn have_distinct_names(readouts: [Readout]) -> Bool {
   every later in 0..readouts.size {
     every earlier in 0..later { readouts[earlier].name != readouts[later].name }
+  }
+}
+
+pub spec fn have_distinct_chip_names(chips: [Chip]) -> Bool {
+  every later in 0..chips.size {
+    every earlier in 0..later { chips[earlier].name != chips[later].name }
   }
 }
 
@@ -126,14 +136,27 @@ fn first_word(text: Str) -> (Str, Str) {
   (word, trimmed[word.size..])
 }
 
-// Reads `NAME KEYWORD=[…] …`. It isn't split into words, since a section may have spaces in it.
-fn read_readout(text: Str) -> Readout {
-  (name, fields) = first_word(text)
-  if name.is_empty() or name.has('=') { fail mistake("a readout needs a name before its sections") }
+// Returns the name that begins a readout or a chip, and the rest of its line.
+fn read_name(text: Str, kind: Str, followed_by: Str) -> (Str, Str) {
+  (name, rest) = first_word(text)
+  if name.is_empty() or name.has('=') { fail mistake("a {kind} needs a name before {followed_by}") }
   if name.char_list().any(c => c.is_unsafe_to_print()) {
-    fail mistake("a readout's name can't have control characters")
+    fail mistake("a {kind}'s name can't have control characters")
   }
 
+  (name, rest)
+}
+
+fn read_chip(text: Str) -> Chip {
+  (name, rest) = read_name(text, "chip", followed_by: "its section")
+  place = parse_section(rest)
+    else fail mistake("a chip needs just a name and a section, such as east [461:262,100:1]")
+  Chip { name, place }
+}
+
+// Reads `NAME KEYWORD=[…] …`. It isn't split into words, since a section may have spaces in it.
+fn read_readout(text: Str) -> Readout {
+  (name, fields) = read_name(text, "readout", followed_by: "its sections")
   var given = Map<Text, Section>(), rest = fields
   while not rest.is_blank() {
     (before, some(value)) = rest.cut('=') else fail mistake("expected KEYWORD=[x1:x2,y1:y2]")
@@ -161,8 +184,10 @@ type Draft {
   picture: Section? = none,
   binning: Binning? = none,
   is_frame_shared: Bool = false,
+  chips: Map<Text, Chip> = Map(),
   readouts: Map<Text, Readout> = Map(),
 }
+  claim every name, chip in @chips { chip.name == name }
   claim every name, readout in @readouts { readout.name == name }
 
 // An editor may begin a new line at any of these, where a comment here would run on.
@@ -191,25 +216,35 @@ fn Draft.add_line(edit self, line: Str) {
       if rest.trim() != "shared" { fail mistake("a frame line has to be `frame shared`") }
       @is_frame_shared = true
     }
+    "chip" => {
+      chip = read_chip(rest)
+      if @chips.has(chip.name) { fail mistake("two chips are named {chip.name}") }
+      @chips[chip.name] = chip
+    }
     "readout" => {
       readout = read_readout(rest)
       if @readouts.has(readout.name) { fail mistake("two readouts are named {readout.name}") }
       @readouts[readout.name] = readout
     }
-    else =>
-      fail mistake("a line has to begin with picture, binning or readout, or be `frame shared`")
+    else => fail mistake(
+      "a line has to begin with picture, binning, chip or readout, or be `frame shared`"
+    )
   }
 }
 
-// Runs from the detector's first pixel to the farthest place. It's none if there are no readouts.
-fn extent(readouts: [Readout]) -> Section? {
-  width = try readouts.map(readout => readout.place.x.high()).max()
-  height = try readouts.map(readout => readout.place.y.high()).max()
+// Runs from the detector's first pixel to the farthest place or chip. It's none if there are no
+// readouts.
+fn extent(readouts: [Readout], chips: [Chip]) -> Section? {
+  if readouts.is_empty() { return none }
+  places = readouts.map(readout => readout.place) + chips.map(chip => chip.place)
+  width = try places.map(place => place.x.high()).max()
+  height = try places.map(place => place.y.high()).max()
   Section { x: Span { first: 1, last: width }, y: Span { first: 1, last: height } }
 }
 
 pub fn parse(text: Str) -> Layout {
   claim if succeeds { have_distinct_names(result.readouts) }
+  claim if succeeds { have_distinct_chip_names(result.chips) }
 
   var draft = Draft {}
   for index, line in text.trim_prefix("\u{feff}").lines() {
@@ -217,14 +252,19 @@ pub fn parse(text: Str) -> Layout {
   }
 
   readouts = draft.readouts.values()
-  whole = extent(readouts) else fail Malformed { line: none, message: "there are no readouts" }
+  chips = draft.chips.values()
+  whole = extent(readouts, chips)
+    else fail Malformed { line: none, message: "there are no readouts" }
   Layout {
     picture: draft.picture else whole,
     binning: draft.binning else unbinned,
     is_frame_shared: draft.is_frame_shared,
+    chips,
     readouts,
   }
 }
+
+spec fn Chip.spelled(self) -> [u8] { "chip " + @name.bytes + " " + @place.spelled() + "\n" }
 
 spec fn Readout.spelled(self) -> [u8] {
   bias = if @strip is some(strip) { " BIASSEC=" + strip.spelled() } else { [] }
@@ -246,6 +286,7 @@ pub spec fn Layout.spelled(self) -> [u8] {
     + spelled_pair(@binning.x, 'x', @binning.y)
     + "\n"
     + frame
+    + @chips.flat_map(chip => chip.spelled())
     + @readouts.flat_map(readout => readout.spelled())
 }
 
@@ -254,6 +295,7 @@ pub fn Layout.written(self) -> Text {
 
   var text = "picture {@picture}\nbinning {@binning}\n"
   if @is_frame_shared { text.add("frame shared\n") }
+  for chip in @chips { text.add("chip {chip.name} {chip.place}\n") }
   for readout in @readouts {
     text.add("readout {readout.name} DATASEC={readout.data_section}")
     if readout.strip is some(strip) { text.add(" BIASSEC={strip}") }

@@ -31,7 +31,7 @@ const one = "readout a DATASEC=[1:2,1:2] DETSEC=[1:2,1:2]"
 test "a mistake is reported with its line" {
   expect complaint("# nothing\n") == "0: there are no readouts"
   expect complaint("\n\namp a")
-    == "3: a line has to begin with picture, binning or readout, or be `frame shared`"
+    == "3: a line has to begin with picture, binning, chip or readout, or be `frame shared`"
   expect complaint("{one}\n{one}") == "2: two readouts are named a"
   expect complaint("binning 1x1\nbinning 1x1") == "2: the binning is given twice"
   expect complaint("picture [1:2,1:2]\npicture [1:2,1:2]") == "2: the picture is given twice"
@@ -67,17 +67,51 @@ test "there's one frame line at most, and it says just that the frame is shared"
     == "1: a frame line has to be `frame shared`"
 }
 
+test "chip lines may be anywhere, and are written in order just before the readouts" {
+  text =
+    "chip\tz [ 9: 5, 2:1]  # flipped\n{one}\n chip a [1:2,1:2]\nframe shared\npicture [1:2,1:2]"
+  expect parse(text).written()
+    == "picture [1:2,1:2]\nbinning 1x1\nframe shared\nchip z [9:5,2:1]\nchip a [1:2,1:2]\n{one}\n"
+}
+
+test "the default picture reaches the farthest place or chip, along each axis" {
+  expect "{parse("{one}\nchip a [9:5,1:1]").picture}" == "[1:9,1:2]"
+  expect "{parse("{one}\nchip a [1:1,7:3]").picture}" == "[1:2,1:7]"
+}
+
+test "a chip line is just a new name and a section" {
+  expect complaint("chip a [1:2,1:2]\n{one}\nchip a [3:4,1:2]") == "3: two chips are named a"
+  expect complaint("chip a [1:2,1:2]") == "0: there are no readouts"
+  expect complaint(each("chip", "chip a=b [1:2,1:2]", "chip #a [1:2,1:2]"))
+    == "1: a chip needs a name before its section"
+  expect complaint("chip a\u{1b} [1:2,1:2]") == "1: a chip's name can't have control characters"
+  rest = each(
+    "a",
+    "[1:2,1:2]",
+    "a[1:2,1:2]",
+    "a b [1:2,1:2]",
+    "a [0:2,1:2]",
+    "a DETSEC=[1:2,1:2]",
+    "a [1:2,1:2] more",
+    "a [1:2,1:2] [3:4,1:2]",
+  )
+  expect complaint("chip {rest}")
+    == "1: a chip needs just a name and a section, such as east [461:262,100:1]"
+}
+
 test "a layout reads back as it was written" (
   first: Readout,
   more: [Readout],
   binning: Binning,
   picture: Section,
   is_frame_shared: Bool,
+  chip_places: [Section],
 ) {
   var readouts = [first] + more
   for index, edit readout in readouts { readout.name = "é{index}" }
   forward = Section { x: picture.x.forward(), y: picture.y.forward() }
-  layout = Layout { picture: forward, binning, is_frame_shared, readouts }
+  chips = List.filled_by(chip_places.size, i => Chip { name: "é{i}", place: chip_places[i] })
+  layout = Layout { picture: forward, binning, is_frame_shared, chips, readouts }
   expect parse(layout.written()) == layout
 }
 
@@ -91,6 +125,7 @@ test "any name that's accepted is one plain word, and reads back" (given: Text) 
 
 test "no text makes the reader panic" (start: Text, end: Text) {
   _ = complaint(each(start, "readout {start}", "{one} {start}={end}", "{one} BIASSEC={end}"))
+  _ = complaint("chip {start} {end}")
 }
 
 // Every line break of Unicode's, and what a careless conversion makes of CR LF.
