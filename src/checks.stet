@@ -2,15 +2,17 @@
 
 import ./frames { Clash, are_apart_in_frame }
 import ./gaps
-import ./layouts { Binning, Layout, Readout }
+import ./layouts { Binning, Chip, Layout, Readout, Region }
 import ./sections { Pixel, Position, Section, Span }
 
 pub type Problem =
+  | chips_overlap(earlier: Text, later: Text, at: Section)
+  | off_chip(Readout)
   | wrong_size(Readout, Binning)
   | strip_on_data(name: Text, at: Section)
   | outside(Readout, picture: Section)
   | overlap(Overlap)
-  | gap(Section)
+  | gap(Section, chip: Text?)
   | clash(Clash)
 
 // Only the first earlier readout is named, or a report could have a line for every pair.
@@ -33,14 +35,29 @@ pub spec fn are_apart(readouts: [Readout]) -> Bool {
   }
 }
 
+pub spec fn are_chips_apart(chips: [Chip]) -> Bool {
+  every later in 0..chips.size {
+    every earlier in 0..later { not chips[earlier].place.meets(chips[later].place) }
+  }
+}
+
+// A camera that isn't a mosaic has no chips to keep to.
+pub spec fn are_within_chips(readouts: [Readout], chips: [Chip]) -> Bool {
+  chips.size == 0 or every readout in readouts {
+    any chip in chips { chip.place.contains(readout.place) }
+  }
+}
+
 pub spec fn forms_one_picture(layout: Layout) -> Bool {
   (every readout in layout.readouts {
     is_usable(readout, layout.binning) and layout.picture.contains(readout.place)
   })
+    and are_chips_apart(layout.chips)
+    and are_within_chips(layout.readouts, layout.chips)
     and are_apart(layout.readouts)
     and (not layout.is_frame_shared or are_apart_in_frame(layout.readouts))
     and every pixel: Pixel {
-      if layout.picture.has(pixel) { is_covered(layout.readouts, pixel) }
+      if layout.is_live(pixel) { is_covered(layout.readouts, pixel) }
     }
 }
 
@@ -86,27 +103,52 @@ fn overlaps(readouts: [Readout]) -> List<Problem> {
   found
 }
 
-pub fn problems(layout: Layout) -> List<Problem> {
-  claim result.is_empty() == forms_one_picture(layout)
+fn chip_overlaps(chips: [Chip]) -> List<Problem> {
+  claim result.is_empty() == are_chips_apart(chips)
 
   var found = List<Problem>()
-  for index, readout in layout.readouts {
-    invariant found.is_empty() == every done in layout.readouts[..index] {
-      is_usable(done, layout.binning) and layout.picture.contains(done.place)
-    }
-
-    found.append(readout_problems(readout, layout))
+  for index, later in chips {
+    earlier = chips[..index].first_where(other => other.place.meets(later.place)) else continue
+    found.push(:chips_overlap(earlier.name, later.name, earlier.place.common(later.place)))
   }
 
-  found.append(overlaps(layout.readouts))
-  holes = gaps.uncovered(layout.picture, layout.readouts.map(readout => readout.place))
+  found
+}
+
+fn strays(layout: Layout) -> List<Problem> {
+  claim result.is_empty() == are_within_chips(layout.readouts, layout.chips)
+
+  if not layout.is_mosaic() { return [] }
+  layout.readouts
+    .filter(readout => not layout.chips.any(chip => chip.place.contains(readout.place)))
+    .map(readout => Problem.off_chip(readout))
+}
+
+fn gaps_in(region: Region, readouts: [Readout]) -> List<Problem> {
+  claim result.is_empty() == every pixel: Pixel {
+    if region.section.has(pixel) { is_covered(readouts, pixel) }
+  }
+
+  // The search takes the square of its places' count, so a chip's is given only those that meet it.
+  places = readouts.map(readout => readout.place).filter(place => place.meets(region.section))
+  holes = gaps.uncovered(region.section, places)
   if holes.first() is some(hole) {
     // No section is empty, so any gap has a pixel that isn't covered.
     spec corner = Pixel { x: hole.x.first, y: hole.y.first }
     prove holes.any(gap => gap.has(corner))
   }
 
-  found.append(holes.map(hole => Problem.gap(hole)))
+  holes.map(hole => Problem.gap(hole, region.chip))
+}
+
+pub fn problems(layout: Layout) -> List<Problem> {
+  claim result.is_empty() == forms_one_picture(layout)
+
+  var found = chip_overlaps(layout.chips)
+  found.append(strays(layout))
+  found.append(layout.readouts.flat_map(readout => readout_problems(readout, layout)))
+  found.append(overlaps(layout.readouts))
+  found.append(layout.regions().flat_map(region => gaps_in(region, layout.readouts)))
   if layout.is_frame_shared {
     found.append(frames.clashes(layout.readouts).map(clash => Problem.clash(clash)))
   }
@@ -116,6 +158,8 @@ pub fn problems(layout: Layout) -> List<Problem> {
 
 pub fn Problem.message(self) -> Text {
   match self {
+    :chips_overlap(earlier, later, at) => "chip: chips {earlier} and {later} both cover {at}"
+    :off_chip(readout) => "chip: readout {readout.name} at {readout.place} isn't within one chip"
     :wrong_size(readout, binning) =>
       "size: readout {readout.name} has {readout.data_section.dimensions()} pixels of data, "
         + "binned {binning}, for a place of {readout.place.dimensions()}"
@@ -126,7 +170,8 @@ pub fn Problem.message(self) -> Text {
       more = if others > 0 { ", and {later} overlaps {others} more before it" } else { "" }
       "overlap: readouts {earlier} and {later} both cover {at}{more}"
     }
-    :gap(at) => "gap: no readout covers {at}"
+    :gap(at, none) => "gap: no readout covers {at}"
+    :gap(at, some(chip)) => "gap: no readout covers {at} on chip {chip}"
     :clash(Clash { earlier, earlier_part, later, later_part, at }) =>
       "frame: the {earlier_part.word} of {earlier} and the {later_part.word} of {later} "
         + "share raw {at}"

@@ -82,7 +82,7 @@ test "gaps and overlaps agree with counting each pixel" (corners: [(Small, Small
       covers =
         corners.count(((x1, x2, y1, y2)) => (x - x1) * (x - x2) <= 0 and (y - y1) * (y - y2) <= 0)
       pixel = Pixel { x, y }
-      gap_count = found.count(problem => problem is :gap(at) and at.has(pixel))
+      gap_count = found.count(problem => problem is :gap(at, none) and at.has(pixel))
       expect gap_count == if covers == 0 { 1 } else { 0 }
       if found.any(problem => problem is :overlap(both) and both.at.has(pixel)) {
         expect covers > 1
@@ -227,4 +227,69 @@ test "every fault of every readout is listed, in a model's words" (
 
   clash_lines = List.filled_by(pieces.size, index => index).filter_map(i => model_clash(pieces, i))
   expect report("{text}frame shared") == report(text) + clash_lines
+}
+
+fn model_chip_overlap(chips: [Corners], later: Int) -> Text? {
+  for earlier in 0..later {
+    at = shared_string(chips[earlier], chips[later]) else continue
+    return "chip: chips c{earlier} and c{later} both cover {at}"
+  }
+
+  none
+}
+
+fn model_holds(chip: Corners, place: Corners) -> Bool {
+  place.columns().all(x => chip.columns().has(x)) and place.rows().all(y => chip.rows().has(y))
+}
+
+fn model_part(chip: Corners, picture: Corners) -> Corners? {
+  xs = chip.columns().filter(x => picture.columns().has(x))
+  ys = chip.rows().filter(y => picture.rows().has(y))
+  Corners { x1: try xs.first(), x2: try xs.last(), y1: try ys.first(), y2: try ys.last() }
+}
+
+test "a mosaic's report has its chip lines first, and its gaps chip by chip" (
+  first_chip: Corners,
+  more_chips: [Corners],
+  first: Piece,
+  more: [Piece],
+  bounds: Corners,
+) {
+  (chips, pieces) = ([first_chip] + more_chips, [first] + more)
+  var plain =
+    "frame shared\npicture {shared_string(bounds, bounds) else panic("it meets itself")}\n"
+  var chip_text = "", chip_lines = List<Text>(), gap_lines = List<Text>()
+  for index, chip in chips {
+    chip_text.add("chip c{index} {chip.string()}\n")
+    if model_chip_overlap(chips, index) is some(line) { chip_lines.push(line) }
+    lit = model_part(chip, bounds) else continue
+    for line in model_gaps(pieces.map(piece => piece.place), lit) {
+      gap_lines.push("{line} on chip c{index}")
+    }
+  }
+
+  for index, piece in pieces {
+    plain.add("readout r{index} DATASEC={piece.data_at.string()} DETSEC={piece.place.string()}\n")
+    if not chips.any(chip => model_holds(chip, piece.place)) {
+      chip_lines.push("chip: readout r{index} at {piece.place.string()} isn't within one chip")
+    }
+  }
+
+  // The other lines are the same as without the chips.
+  others = report(plain).filter(line => not line.starts_with("gap: "))
+  clash_lines = others.filter(line => line.starts_with("frame: "))
+  faults = others.filter(line => not line.starts_with("frame: "))
+  expect report(plain + chip_text) == chip_lines + faults + gap_lines + clash_lines
+}
+
+test "chips may touch, but a readout can't span them, and they can't overlap anywhere" {
+  halves = "chip a [1:2,1:4]\nchip b [4:3,1:4]\n"
+  expect report("""
+    {halves}readout a DATASEC=[1:2,1:4] DETSEC=[1:2,1:4]
+    readout b DATASEC=[1:2,1:4] DETSEC=[3:4,1:4]
+    """)
+    .is_empty()
+  expect report("{halves}{left}") == ["chip: readout a at [1:4,1:4] isn't within one chip"]
+  expect report("picture [1:4,1:4]\nchip a [1:9,1:4]\nchip b [12:9,4:1]\n{left}")
+    == ["chip: chips a and b both cover [9:9,1:4]"]
 }

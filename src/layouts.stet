@@ -26,6 +26,41 @@ pub data Layout {
   readouts: List<Readout>,
 }
 
+pub fn Layout.is_mosaic(self) -> Bool { not @chips.is_empty() }
+
+// The pixel is in the picture, and isn't in a mosaic's dead space.
+pub spec fn Layout.is_live(self, pixel: Pixel) -> Bool {
+  @picture.has(pixel) and (@chips.size == 0 or any chip in @chips { chip.place.has(pixel) })
+}
+
+// A chip's part of the picture, or the whole picture of a camera that isn't a mosaic.
+pub data Region { chip: Text?, section: Section }
+
+pub spec fn Layout.has_region(self, region: Region) -> Bool {
+  if @chips.size == 0 {
+    region.chip is none and region.section == @picture
+  } else {
+    any chip in @chips {
+      region.chip == chip.name
+        and chip.place.meets(@picture)
+        and region.section == chip.place.common(@picture)
+    }
+  }
+}
+
+// These are in the chips' order. A chip that's outside the picture has none.
+pub fn Layout.regions(self) -> List<Region> {
+  claim every region: Region { result.has(region) == @has_region(region) }
+  claim every pixel: Pixel {
+    result.any(region => region.section.has(pixel)) == @is_live(pixel)
+  }
+
+  if not @is_mosaic() { return [Region { chip: none, section: @picture }] }
+  @chips
+    .filter(chip => chip.place.meets(@picture))
+    .map(chip => Region { chip: chip.name, section: chip.place.common(@picture) })
+}
+
 pub spec fn have_distinct_names(readouts: [Readout]) -> Bool {
   every later in 0..readouts.size {
     every earlier in 0..later { readouts[earlier].name != readouts[later].name }

@@ -60,7 +60,9 @@ fn check(file: cli.FileOrDash) -> u8 {
 
   layout = camera.layout
   count = layout.readouts.size.with_noun("readout", "readouts")
-  print("ok: one picture of {layout.picture} from {count}, binned {layout.binning}")
+  chip_count = layout.regions().size.with_noun("chip", "chips")
+  on_chips = if layout.is_mosaic() { " on {chip_count}" } else { "" }
+  print("ok: one picture of {layout.picture} from {count}{on_chips}, binned {layout.binning}")
   0
 }
 

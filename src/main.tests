@@ -2,6 +2,7 @@ import server/scenarios { CommandResult, run_command }
 
 const camera: [u8] = embed "../examples/camera.txt"
 const shared_frame: [u8] = embed "../examples/shared.txt"
+const mosaic: [u8] = embed "../examples/mosaic.txt"
 
 const broken = """
   readout a DATASEC=[1:4,1:4] BIASSEC=[4:6,1:4] DETSEC=[1:4,1:4]
@@ -17,7 +18,12 @@ const quadrants = """
   """
 
 fn with_tool(scene: fn()) {
-  files: [(Str, [u8])] = [("camera", camera), ("shared", shared_frame), ("broken", broken)]
+  files: [(Str, [u8])] = [
+    ("camera", camera),
+    ("shared", shared_frame),
+    ("mosaic", mosaic),
+    ("broken", broken),
+  ]
   scenarios.run(main, autostart: false, files: files, scene)
 }
 
@@ -321,6 +327,43 @@ test "a strip is lost with the columns of another readout's data" with scenarios
       stdout: "picture [1:4,1:2]\nbinning 1x1\nframe shared\n"
         + "readout a DATASEC=[1:4,1:2] DETSEC=[1:4,1:2]\n",
       stderr: "sections: warning: nothing is left of readout a's calibration strip\n",
+    }
+  })
+}
+
+test "check passes a mosaic, and counts the chips that the picture meets" with scenarios {
+  with_tool(() => {
+    passed = prints("ok: one picture of [1:461,1:100] from 4 readouts on 2 chips, binned 1x1")
+    expect run_command("check mosaic") == passed
+    with_far_chip = concat([mosaic, "picture [1:461,1:100]\nchip far [523:622,1:100]"])
+    expect run_command("check -", input: with_far_chip) == passed
+
+    cut = "picture [1:5,1:2]\nchip a [9:3,1:4]\nreadout a DATASEC=[1:3,1:2] DETSEC=[3:5,1:2]"
+    expect run_command("check -", input: cut)
+      == prints("ok: one picture of [1:5,1:2] from 1 readout on 1 chip, binned 1x1")
+    expect run_command("check -", input: concat([mosaic, "chip west [500:501,1:2]"]))
+      == stops(2, "line 8: two chips are named west")
+  })
+}
+
+test "check lists a mosaic's chip problems, and then each chip's gaps" with scenarios {
+  with_tool(() => {
+    input = """
+      readout w1 DATASEC=[1:100,1:100] DETSEC=[1:100,1:100]
+      readout e1 DATASEC=[1:210,1:50] DETSEC=[461:252,100:51]
+      chip north [1:200,121:220]
+      chip west [1:200,1:100]
+      chip east [461:262,100:1]
+      chip guide [200:191,130:91]
+      """
+    expect run_command("check -", input: input) == CommandResult {
+      exit_code: 1,
+      stdout: "chip: chips north and guide both cover [191:200,121:130]\n"
+        + "chip: readout e1 at [461:252,100:51] isn't within one chip\n"
+        + "gap: no readout covers [1:200,121:220] on chip north\n"
+        + "gap: no readout covers [101:200,1:100] on chip west\n"
+        + "gap: no readout covers [262:461,1:50] on chip east\n"
+        + "gap: no readout covers [191:200,91:130] on chip guide\n",
     }
   })
 }
