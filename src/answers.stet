@@ -1,8 +1,8 @@
-// The lines that `to-detector` and `to-raw` print, which know a readout by its name.
+// The lines that the commands for one pixel print, which know a readout or a chip by its name.
 
 import ./cameras { Camera }
 import ./layouts { Binning, Readout }
-import ./mapping { RawPixel }
+import ./mapping { ChipPixel, RawPixel }
 import ./sections { Pixel, Section }
 
 // The line gives all the detector pixels that this raw pixel holds, and no other.
@@ -46,7 +46,7 @@ pub fn to_detector(camera: Camera, name: Str, raw: Pixel) -> Text {
 
 pub fn to_raw(camera: Camera, pixel: Pixel) -> Text {
   spec layout = camera.layout
-  claim succeeds == layout.picture.has(pixel)
+  claim succeeds == layout.is_live(pixel)
   claim if succeeds {
     any readout in layout.readouts {
       any raw: Pixel {
@@ -73,4 +73,34 @@ pub fn line_returns_to_raw(camera: Camera, name: Str, raw: Pixel) -> Bool {
 
   pixel = Pixel.read(to_detector(camera, name, raw)) else return false
   to_raw(camera, pixel) == "{name} {raw}"
+}
+
+pub fn to_chip(camera: Camera, pixel: Pixel) -> Text {
+  spec chips = camera.layout.chips
+  claim succeeds == chips.any(chip => chip.place.has(pixel))
+  claim if succeeds {
+    any chip in chips {
+      any own: Pixel {
+        result == chip.name.bytes + " " + own.spelled() and chip.puts(own, pixel)
+      }
+    }
+  }
+
+  own = mapping.to_chip(camera, pixel)
+  "{camera.layout.chips[own.chip].name} {own.pixel}"
+}
+
+pub fn from_chip(camera: Camera, name: Str, own: Pixel) -> Text {
+  spec chips = camera.layout.chips
+  claim succeeds == chips.any(chip => chip.name == name and chip.has_own(own))
+  claim if succeeds {
+    every chip in chips {
+      if chip.name == name {
+        any pixel: Pixel { result == pixel.spelled() and chip.puts(own, pixel) }
+      }
+    }
+  }
+
+  chip = mapping.find_chip(camera, name)
+  "{mapping.from_chip(camera, ChipPixel { chip, pixel: own })}"
 }

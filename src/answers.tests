@@ -20,3 +20,22 @@ test "names that are nearly the same are told apart, there and back" {
   expect to_detector(camera, name, Pixel { x: 2, y: 1 }) == place
   expect line_returns_to_raw(camera, name, Pixel { x: each(2, 3), y: each(1, 2) })
 }
+
+test "a chip's pixel 1,1 is at the first number of each range, up to the largest number" {
+  top = Int.max_value()
+  camera = camera_of("""
+    picture [1:1,1:1]
+    chip a [1:{top},1:2]
+    chip b [{top}:1,3:4]
+    chip c [1:2,{top}:5]
+    readout b DATASEC=[1:1,1:1] DETSEC=[1:1,1:1]
+    """)
+  (name, own, detector) = each(
+    ("a", Pixel { x: top, y: 2 }, Pixel { x: top, y: 2 }),
+    ("b", Pixel { x: 1, y: 1 }, Pixel { x: top, y: 3 }),
+    ("b", Pixel { x: top, y: 2 }, Pixel { x: 1, y: 4 }),
+    ("c", Pixel { x: 2, y: top - 4 }, Pixel { x: 2, y: 5 }),
+  )
+  expect to_chip(camera, detector) == "{name} {own}"
+  expect from_chip(camera, name, own) == "{detector}"
+}

@@ -93,10 +93,10 @@ spec fn Source.is_true_of(self, layout: Layout) -> Bool {
 }
 
 fn source_of(camera: Camera, pixel: Pixel) -> Source {
-  proved require camera.layout.picture.has(pixel)
+  proved require camera.layout.is_live(pixel)
   claim result.pixel == pixel and result.is_true_of(camera.layout)
 
-  raw = mapping.to_raw(camera, pixel) catch _ { panic("a camera covers its whole picture") }
+  raw = mapping.to_raw(camera, pixel) catch _ { panic("a camera covers all but its dead space") }
   Source { name: camera.layout.readouts[raw.readout].name, pixel }
 }
 

@@ -118,6 +118,17 @@ pub spec fn Readout.keeps_directions(self, original: Readout) -> Bool {
     and if @strip is some(strip) { original.strip is some(was) and strip.runs_like(was) }
 }
 
+pub spec fn Chip.has_own(self, own: Pixel) -> Bool {
+  own.x <= @place.x.size() and own.y <= @place.y.size()
+}
+
+// What a chip's line means: this pixel of its own lies at this pixel of the detector.
+pub spec fn Chip.puts(self, own: Pixel, detector: Pixel) -> Bool {
+  @place.has(detector)
+    and own.x == (detector.x - @place.x.first).abs() + 1
+    and own.y == (detector.y - @place.y.first).abs() + 1
+}
+
 pub data Malformed { line: Int?, message: Text }
 
 // A mistake in one line, whose number isn't known yet.

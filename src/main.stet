@@ -17,12 +17,18 @@ import ./sections { Pixel, Section }
 // Works with the section strings of a camera that has several readouts.
 // LAYOUT is a file, or - for standard input, with a line like this for each readout:
 //   readout right DATASEC=[1:1024,1:4096] BIASSEC=[1025:1056,1:4096] DETSEC=[2048:1025,1:4096]
+// A mosaic also has a line like this for each chip:
+//   chip east [461:262,100:1]
 type Command =
   | check(layout: cli.FileOrDash)  // list gaps, overlaps and pieces that don't fit
   // find where raw pixel X,Y lands
   | to_detector(layout: cli.FileOrDash, readout: Text, pixel: Pixel)
   // find where detector pixel X,Y was read
   | to_raw(layout: cli.FileOrDash, pixel: Pixel)
+  // find which chip has detector pixel X,Y, and its pixel there
+  | to_chip(layout: cli.FileOrDash, pixel: Pixel)
+  // find where a chip's own pixel X,Y is on the detector
+  | from_chip(layout: cli.FileOrDash, chip: Text, pixel: Pixel)
   // write new strings for a window, such as '[1:512,1:512]'
   | crop(layout: cli.FileOrDash, window: Section)
   // write new strings for a binning, such as 2x2
@@ -86,6 +92,16 @@ fn run(command: Command) -> u8 {
     any load(_) returned camera { io.printed() == answers.to_raw(camera, pixel).bytes + "\n" }
   }
 
+  claim if succeeds and command is :to_chip(_, pixel) {
+    any load(_) returned camera { io.printed() == answers.to_chip(camera, pixel).bytes + "\n" }
+  }
+
+  claim if succeeds and command is :from_chip(_, name, pixel) {
+    any load(_) returned camera {
+      io.printed() == answers.from_chip(camera, name, pixel).bytes + "\n"
+    }
+  }
+
   claim if succeeds and command is :crop(_, window) {
     any load(_) returned camera {
       io.printed() == cropping.crop(camera, window).layout.spelled()
@@ -104,6 +120,8 @@ fn run(command: Command) -> u8 {
       or write failed _
       or answers.to_detector failed _
       or answers.to_raw failed _
+      or answers.to_chip failed _
+      or answers.from_chip failed _
       or cropping.crop failed _
       or binning.bin failed _
   }
@@ -114,6 +132,8 @@ fn run(command: Command) -> u8 {
     :check(file) => return check(file)
     :to_detector(file, name, pixel) => print(answers.to_detector(load(file), name, pixel))
     :to_raw(file, pixel) => print(answers.to_raw(load(file), pixel))
+    :to_chip(file, pixel) => print(answers.to_chip(load(file), pixel))
+    :from_chip(file, name, pixel) => print(answers.from_chip(load(file), name, pixel))
     :crop(file, window) => {
       camera = load(file)
       print_exposure(camera, cropping.crop(camera, window))

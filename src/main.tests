@@ -55,8 +55,14 @@ test "check reports the picture and the binning that it was given" with scenario
 }
 
 test "every other command refuses a layout that fails the check" with scenarios {
-  line =
-    each("to-detector broken b 1,1", "to-raw broken 1,1", "crop broken [6:9,1:4]", "bin broken 1x1")
+  line = each(
+    "to-detector broken b 1,1",
+    "to-raw broken 1,1",
+    "crop broken [6:9,1:4]",
+    "bin broken 1x1",
+    "to-chip broken 1,1",
+    "from-chip broken a 1,1",
+  )
   with_tool(() => {
     expect run_command(line)
       == stops(1, "the pieces don't form one picture: `sections check` lists 2 problems")
@@ -365,5 +371,47 @@ test "check lists a mosaic's chip problems, and then each chip's gaps" with scen
         + "gap: no readout covers [262:461,1:50] on chip east\n"
         + "gap: no readout covers [191:200,91:130] on chip guide\n",
     }
+  })
+}
+
+test "a chip's own pixels map in both directions, unbinned, in the picture or not" with scenarios {
+  with_tool(() => {
+    expect run_command("to-chip mosaic 461,1") == prints("east 1,100")
+    expect run_command("from-chip mosaic east 1,100") == prints("461,1")
+    expect run_command("from-chip mosaic east 200,3") == prints("262,98")
+
+    input = """
+      picture [1:100,1:100]
+      binning 2x2
+      chip west [1:200,1:100]
+      chip east [461:262,100:1]
+      readout w1 DATASEC=[1:50,1:50] DETSEC=[1:100,1:100]
+      """
+    expect run_command("to-chip - 300,7", input: input) == prints("east 162,94")
+    expect run_command("from-chip - east 162,94", input: input) == prints("300,7")
+    expect run_command("to-chip - 4,7", input: input) == prints("west 4,7")
+  })
+}
+
+test "a pixel that isn't on a chip is refused" with scenarios {
+  with_tool(() => {
+    expect run_command("to-chip mosaic 230,50") == stops(1, "pixel 230,50 is on no chip")
+    expect run_command("to-chip camera 1,1") == stops(1, "pixel 1,1 is on no chip")
+    expect run_command("from-chip mosaic e1 1,1") == stops(1, "no chip is named e1")
+    for pixel in ["201,1", "1,101"] {
+      expect run_command("from-chip mosaic east {pixel}")
+        == stops(1, "pixel {pixel} is beyond chip east, which has 200x100 pixels")
+    }
+
+    expect run_command("from-chip mosaic east 0,1").exit_code == 2
+  })
+}
+
+test "to-raw tells a mosaic's dead space from what's outside its picture" with scenarios {
+  with_tool(() => {
+    expect run_command("to-raw mosaic 262,1") == prints("e2 1,100")
+    expect run_command("to-raw mosaic 230,50") == stops(1, "pixel 230,50 is on no chip")
+    expect run_command("to-raw mosaic 462,50")
+      == stops(1, "pixel 462,50 is outside the picture [1:461,1:100]")
   })
 }

@@ -1,17 +1,23 @@
-// Maps pixels between a readout's raw image and the detector.
+// Maps pixels between the detector and a readout's raw image, or a chip's own pixels.
 
 import ./cameras { Camera }
-import ./layouts { unbinned }
+import ./layouts { Chip, unbinned }
 import ./sections { Pixel, Section }
 
 // `readout` is a position in the layout's list.
 pub data RawPixel { readout: Size, pixel: Pixel }
+
+// `chip` is a position in the layout's list, and the pixel is counted from that chip's own 1,1.
+pub data ChipPixel { chip: Size, pixel: Pixel }
 
 pub type Unmapped =
   | no_readout(name: Text)
   | on_strip(Pixel)
   | not_data(Pixel, data_section: Section)
   | off_picture(Pixel, picture: Section)
+  | on_no_chip(Pixel)
+  | no_chip(name: Text)
+  | beyond_chip(Pixel, Chip)
 
 pub fn find_readout(camera: Camera, name: Str) -> Size {
   claim succeeds == camera.layout.readouts.any(readout => readout.name == name)
@@ -59,7 +65,9 @@ pub fn to_detector(camera: Camera, raw: RawPixel) -> Section {
 
 pub fn to_raw(camera: Camera, pixel: Pixel) -> RawPixel {
   spec readouts = camera.layout.readouts
-  claim succeeds == camera.layout.picture.has(pixel)
+  claim succeeds == camera.layout.is_live(pixel)
+  claim fails :on_no_chip(_)
+    == (camera.layout.picture.has(pixel) and not camera.layout.is_live(pixel))
   claim if succeeds {
     result.readout < readouts.size
       and readouts[result.readout].shows(camera.layout.binning, result.pixel, pixel)
@@ -71,8 +79,12 @@ pub fn to_raw(camera: Camera, pixel: Pixel) -> RawPixel {
     every other in readouts { not other.is_on_strip(result.pixel) }
   }
 
+  if not camera.layout.picture.has(pixel) {
+    fail Unmapped.off_picture(pixel, camera.layout.picture)
+  }
+
   index = camera.layout.readouts.find_where(readout => readout.place.has(pixel))
-    else fail Unmapped.off_picture(pixel, camera.layout.picture)
+    else fail Unmapped.on_no_chip(pixel)
   readout = camera.layout.readouts[index]
   RawPixel {
     readout: index,
@@ -93,14 +105,55 @@ pub fn returns_to_raw(camera: Camera, raw: RawPixel, pixel: Pixel) -> Bool {
   not block.has(pixel) or to_raw(camera, pixel) == raw
 }
 
-// Every pixel of the picture maps to a raw pixel that covers it, and no other without binning.
+// Every pixel of the picture outside the dead space maps to a raw pixel that covers it, and no
+// other without binning.
 pub fn returns_to_detector(camera: Camera, pixel: Pixel) -> Bool {
   require camera.layout.picture.has(pixel)
+  require not camera.layout.is_mosaic() or camera.layout.chips.any(chip => chip.place.has(pixel))
   claim succeeds and result
 
   block = to_detector(camera, to_raw(camera, pixel))
   block.has(pixel)
     and (camera.layout.binning != unbinned or (block.x.size() == 1 and block.y.size() == 1))
+}
+
+pub fn find_chip(camera: Camera, name: Str) -> Size {
+  claim succeeds == camera.layout.chips.any(chip => chip.name == name)
+  claim if succeeds {
+    result < camera.layout.chips.size and camera.layout.chips[result].name == name
+  }
+
+  camera.layout.chips.find_where(chip => chip.name == name) else fail Unmapped.no_chip(name)
+}
+
+pub fn to_chip(camera: Camera, pixel: Pixel) -> ChipPixel {
+  spec chips = camera.layout.chips
+  claim succeeds == chips.any(chip => chip.place.has(pixel))
+  claim if succeeds {
+    result.chip < chips.size and chips[result.chip].puts(result.pixel, pixel)
+  }
+
+  index = camera.layout.chips.find_where(chip => chip.place.has(pixel))
+    else fail Unmapped.on_no_chip(pixel)
+  place = camera.layout.chips[index].place
+  ChipPixel {
+    chip: index,
+    pixel: Pixel { x: place.x.steps_to(pixel.x) + 1, y: place.y.steps_to(pixel.y) + 1 },
+  }
+}
+
+pub fn from_chip(camera: Camera, own: ChipPixel) -> Pixel {
+  require own.chip < camera.layout.chips.size
+  spec source = camera.layout.chips[own.chip]
+  claim succeeds == source.has_own(own.pixel)
+  claim if succeeds { source.puts(own.pixel, result) }
+
+  chip = camera.layout.chips[own.chip]
+  if own.pixel.x > chip.place.x.size() or own.pixel.y > chip.place.y.size() {
+    fail Unmapped.beyond_chip(own.pixel, chip)
+  }
+
+  Pixel { x: chip.place.x.after(own.pixel.x - 1), y: chip.place.y.after(own.pixel.y - 1) }
 }
 
 pub fn Unmapped.message(self) -> Text {
@@ -109,5 +162,9 @@ pub fn Unmapped.message(self) -> Text {
     :on_strip(pixel) => "raw pixel {pixel} is in the calibration strip, so it isn't in the picture"
     :not_data(pixel, section) => "raw pixel {pixel} is outside the data section {section}"
     :off_picture(pixel, picture) => "pixel {pixel} is outside the picture {picture}"
+    :on_no_chip(pixel) => "pixel {pixel} is on no chip"
+    :no_chip(name) => "no chip is named {name}"
+    :beyond_chip(pixel, chip) =>
+      "pixel {pixel} is beyond chip {chip.name}, which has {chip.place.dimensions()} pixels"
   }
 }
