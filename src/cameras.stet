@@ -1,16 +1,16 @@
 // A layout whose pieces are known to form one picture.
 
 import ./checks { Problem, forms_one_picture }
-import ./layouts { Layout, have_distinct_chip_names, have_distinct_names }
+import ./layouts { Layout }
 
 pub type Camera { pub readonly layout: Layout }
   claim forms_one_picture(@layout)
-  claim have_distinct_names(@layout.readouts) and have_distinct_chip_names(@layout.chips)
+  claim @layout.is_well_formed()
 
 pub data NotOnePicture { problems: List<Problem> }
 
 pub fn assemble(take layout: Layout) -> Camera {
-  proved require have_distinct_names(layout.readouts) and have_distinct_chip_names(layout.chips)
+  proved require layout.is_well_formed()
   claim succeeds == forms_one_picture(old layout)
   claim if succeeds { result.layout == old layout }
 
@@ -21,8 +21,7 @@ pub fn assemble(take layout: Layout) -> Camera {
 
 // For a layout that's made from another camera's, and so needs no search for problems.
 pub fn from_sound(take layout: Layout) -> Camera {
-  proved require forms_one_picture(layout) and have_distinct_names(layout.readouts)
-  proved require have_distinct_chip_names(layout.chips)
+  proved require forms_one_picture(layout) and layout.is_well_formed()
   claim result.layout == old layout
 
   Camera { layout }

@@ -14,6 +14,7 @@ part proofs/cropping
 pub type CropRefusal =
   | backward(window: Section)
   | off_picture(window: Section, picture: Section)
+  | meets_no_chip(window: Section)
   | splits_pixels(name: Text, Binning)
 
 // Some raw position holds light from both inside and outside the window.
@@ -296,16 +297,20 @@ fn crop_readout(readout: Readout, binning: Binning, window: Section, cuts: Cuts)
   layouts.readout_from_axes(readout.name, x, y, strip_x, strip_y)
 }
 
+spec fn is_dead_space(window: Section, layout: Layout) -> Bool {
+  layout.chips.size > 0 and every chip in layout.chips { not chip.place.meets(window) }
+}
+
 fn crop_layout(layout: Layout, window: Section) -> Layout {
-  proved require forms_one_picture(layout) and have_distinct_names(layout.readouts)
-  proved require layout.picture.contains(window)
+  proved require forms_one_picture(layout) and layout.is_well_formed()
+  proved require layout.picture.contains(window) and not is_dead_space(window, layout)
   proved require every readout in layout.readouts {
     not splits_pixels(readout, layout.binning, window)
   }
 
-  claim forms_one_picture(result) and have_distinct_names(result.readouts)
+  claim forms_one_picture(result) and result.is_well_formed()
   claim result.picture == window and result.binning == layout.binning
-  claim result.is_frame_shared == layout.is_frame_shared
+  claim result.is_frame_shared == layout.is_frame_shared and result.chips == layout.chips
   claim every new in result.readouts {
     any readout in layout.readouts { is_cropped(new, readout, layout, window) }
   }
@@ -330,11 +335,11 @@ fn crop_layout(layout: Layout, window: Section) -> Layout {
   prove are_apart(readouts)
   prove not layout.is_frame_shared or are_apart_in_frame(readouts)
   prove every pixel: Pixel {
-    if window.has(pixel) { is_covered(kept, pixel) }
+    if window.has(pixel) and layout.is_live(pixel) { is_covered(kept, pixel) }
   }
 
   prove every pixel: Pixel {
-    if window.has(pixel) { is_covered(readouts, pixel) }
+    if window.has(pixel) and layout.is_live(pixel) { is_covered(readouts, pixel) }
   }
 
   Layout { ..layout, picture: window, readouts }
@@ -345,11 +350,13 @@ pub fn crop(camera: Camera, window: Section) -> Camera {
   claim succeeds
     == (not window.is_flipped()
       and before.picture.contains(window)
+      and not is_dead_space(window, before)
       and not before.readouts.any(readout => is_split(readout, before.binning, window)))
   claim if succeeds {
     result.layout.picture == window
       and result.layout.binning == before.binning
       and result.layout.is_frame_shared == before.is_frame_shared
+      and result.layout.chips == before.chips
   }
 
   claim if succeeds {
@@ -361,6 +368,7 @@ pub fn crop(camera: Camera, window: Section) -> Camera {
   // A refusal gives a true reason.
   claim if fails :backward(_) { window.is_flipped() }
   claim if fails :off_picture(_, _) { not before.picture.contains(window) }
+  claim if fails :meets_no_chip(_) { is_dead_space(window, before) }
   claim if fails :splits_pixels(name, _) {
     any readout in before.readouts {
       readout.name == name and is_split(readout, before.binning, window)
@@ -370,6 +378,10 @@ pub fn crop(camera: Camera, window: Section) -> Camera {
   layout = camera.layout
   if window.is_flipped() { fail CropRefusal.backward(window) }
   if not layout.picture.contains(window) { fail CropRefusal.off_picture(window, layout.picture) }
+  if layout.is_mosaic() and not layout.chips.any(chip => chip.place.meets(window)) {
+    fail CropRefusal.meets_no_chip(window)
+  }
+
   if layout.readouts.first_where(readout => splits_pixels(readout, layout.binning, window))
       is some(split) {
     fail CropRefusal.splits_pixels(split.name, layout.binning)
@@ -382,6 +394,7 @@ pub fn CropRefusal.message(self) -> Text {
   match self {
     :backward(window) => "the window {window} runs backward, and a crop can't flip the detector"
     :off_picture(window, picture) => "the window {window} leaves the picture {picture}"
+    :meets_no_chip(window) => "the window {window} meets no chip"
     :splits_pixels(name, binning) =>
       "the window would split pixels of readout {name}, which are binned {binning}"
   }

@@ -67,10 +67,15 @@ pub spec fn have_distinct_names(readouts: [Readout]) -> Bool {
   }
 }
 
-pub spec fn have_distinct_chip_names(chips: [Chip]) -> Bool {
+spec fn have_distinct_chip_names(chips: [Chip]) -> Bool {
   every later in 0..chips.size {
     every earlier in 0..later { chips[earlier].name != chips[later].name }
   }
+}
+
+// What the reader asks of a layout as a whole, so one that's written has to have it too.
+pub spec fn Layout.is_well_formed(self) -> Bool {
+  @readouts.size > 0 and have_distinct_names(@readouts) and have_distinct_chip_names(@chips)
 }
 
 pub fn Readout.x_axis(self, binning: Binning) -> Axis {
@@ -289,8 +294,7 @@ fn extent(readouts: [Readout], chips: [Chip]) -> Section? {
 }
 
 pub fn parse(text: Str) -> Layout {
-  claim if succeeds { have_distinct_names(result.readouts) }
-  claim if succeeds { have_distinct_chip_names(result.chips) }
+  claim if succeeds { result.is_well_formed() }
 
   var draft = Draft {}
   for index, line in text.trim_prefix("\u{feff}").lines() {

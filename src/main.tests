@@ -415,3 +415,38 @@ test "to-raw tells a mosaic's dead space from what's outside its picture" with s
       == stops(1, "pixel 462,50 is outside the picture [1:461,1:100]")
   })
 }
+
+test "a mosaic's crop may begin or end in dead space, and keeps every chip" with scenarios {
+  with_tool(() => {
+    far = """
+      chip far [523:622,1:100]
+      readout far DATASEC=[1:100,1:100] BIASSEC=[101:116,1:100] DETSEC=[523:622,1:100]
+      """
+    expect run_command("crop - [151:500,11:20]", input: concat([mosaic, far])) == prints("""
+      picture [151:500,11:20]
+      binning 1x1
+      chip west [1:200,1:100]
+      chip east [461:262,100:1]
+      chip far [523:622,1:100]
+      readout w2 DATASEC=[1:50,1:10] BIASSEC=[51:66,1:10] DETSEC=[200:151,11:20]
+      readout e1 DATASEC=[1:100,1:10] BIASSEC=[101:116,1:10] DETSEC=[461:362,20:11]
+      readout e2 DATASEC=[1:100,1:10] BIASSEC=[101:116,1:10] DETSEC=[262:361,20:11]
+      """)
+    expect run_command("crop mosaic [201:262,1:1]") == prints("""
+      picture [201:262,1:1]
+      binning 1x1
+      chip west [1:200,1:100]
+      chip east [461:262,100:1]
+      readout e2 DATASEC=[1:1,1:1] BIASSEC=[2:17,1:1] DETSEC=[262:262,1:1]
+      """)
+  })
+}
+
+test "crop refuses a window that meets no chip" with scenarios {
+  with_tool(() => {
+    expect run_command("crop mosaic [201:261,1:100]")
+      == stops(1, "the window [201:261,1:100] meets no chip")
+    expect run_command("crop mosaic [201:261,1:101]")
+      == stops(1, "the window [201:261,1:101] leaves the picture [1:461,1:100]")
+  })
+}
