@@ -1,11 +1,11 @@
 // Works out the strings of an exposure that combines neighboring pixels in blocks, which are laid
-// out from the picture's lowest corner.
+// out from the picture's lowest corner, or in a mosaic from that of each chip's part of it.
 
 import ./axes { Axis }
 import ./cameras { Camera }
 import ./checks { forms_one_picture, is_usable }
 import ./frames { owns, share_raw_pixel }
-import ./layouts { Binning, Layout, Readout }
+import ./layouts { Binning, Layout, Readout, Region }
 import ./mapping
 import ./sections { Pixel, Position, Section, Span }
 
@@ -13,75 +13,75 @@ part proofs/binning
 
 pub type BinRefusal =
   | mixes_readouts(Source, Source)
-  | uneven(picture: Section, current: Binning, factors: Binning)
+  | uneven(Region, current: Binning, factors: Binning)
   | off_grid(first: Text, other: Text)
   | mixes_raw_pixels(earlier: Text, later: Text)
 
 pub data Source { name: Text, pixel: Pixel }
 
-spec fn share_block(picture: Span, size: Int, a: Int, b: Int) -> Bool {
-  size >= 1 and (a - picture.low()) / size == (b - picture.low()) / size
+spec fn share_block(region: Span, size: Int, a: Int, b: Int) -> Bool {
+  size >= 1 and (a - region.low()) / size == (b - region.low()) / size
 }
 
-// Some block of this size has one pixel from this place, and one from elsewhere in the picture.
-spec fn is_mixed(place: Section, picture: Section, width: Int, height: Int) -> Bool {
+// Some block of this size has one pixel from this place, and one from elsewhere in the region.
+spec fn is_mixed(place: Section, region: Section, width: Int, height: Int) -> Bool {
   opaque
   any a: Pixel, b: Pixel {
     place.has(a)
-      and picture.has(b)
+      and region.has(b)
       and not place.has(b)
-      and share_block(picture.x, width, a.x, b.x)
-      and share_block(picture.y, height, a.y, b.y)
+      and share_block(region.x, width, a.x, b.x)
+      and share_block(region.y, height, a.y, b.y)
   }
 }
 
-spec fn is_on_grid(place: Span, picture: Span, size: Position) -> Bool {
-  (place.low() - picture.low()) % size == 0
-    and (place.high() == picture.high() or (place.high() - picture.low() + 1) % size == 0)
+spec fn is_on_grid(place: Span, region: Span, size: Position) -> Bool {
+  (place.low() - region.low()) % size == 0
+    and (place.high() == region.high() or (place.high() - region.low() + 1) % size == 0)
 }
 
 // Finds an end of the place that's in the middle of a block, and returns it and its neighbor.
-fn split_end(place: Span, picture: Span, size: Position) -> (Position, Position)? {
-  proved require picture.contains(place)
-  claim (result is none) == is_on_grid(place, picture, size)
+fn split_end(place: Span, region: Span, size: Position) -> (Position, Position)? {
+  proved require region.contains(place)
+  claim (result is none) == is_on_grid(place, region, size)
   claim if result is some((a, b)) {
-    place.has(a) and picture.has(b) and not place.has(b) and share_block(picture, size, a, b)
+    place.has(a) and region.has(b) and not place.has(b) and share_block(region, size, a, b)
   }
 
   claim if result is none {
     every a: Position, b: Position {
-      if place.has(a) and picture.has(b) and share_block(picture, size, a, b) { place.has(b) }
+      if place.has(a) and region.has(b) and share_block(region, size, a, b) { place.has(b) }
     }
   }
 
   low = place.low()
   high = place.high()
-  if (low - picture.low()) % size != 0 { return (low, low - 1) }
-  if high < picture.high() and (high - picture.low() + 1) % size != 0 { return (high, high + 1) }
+  if (low - region.low()) % size != 0 { return (low, low - 1) }
+  if high < region.high() and (high - region.low() + 1) % size != 0 { return (high, high + 1) }
   none
 }
 
 // Finds a pixel of the place and a neighbor outside it that would be combined.
-fn mixed_pair(place: Section, picture: Section, block: Binning) -> (Pixel, Pixel)? {
-  proved require picture.contains(place)
-  claim (result is not none) == is_mixed(place, picture, block.x, block.y)
+fn mixed_pair(place: Section, region: Section, block: Binning) -> (Pixel, Pixel)? {
+  proved require region.contains(place)
+  claim (result is not none) == is_mixed(place, region, block.x, block.y)
   claim (result is none)
-    == (is_on_grid(place.x, picture.x, block.x) and is_on_grid(place.y, picture.y, block.y))
+    == (is_on_grid(place.x, region.x, block.x) and is_on_grid(place.y, region.y, block.y))
   claim if result is some((a, b)) {
     place.has(a)
-      and picture.has(b)
+      and region.has(b)
       and not place.has(b)
-      and share_block(picture.x, block.x, a.x, b.x)
-      and share_block(picture.y, block.y, a.y, b.y)
+      and share_block(region.x, block.x, a.x, b.x)
+      and share_block(region.y, block.y, a.y, b.y)
   }
 
   x = place.x.low()
   y = place.y.low()
-  if split_end(place.x, picture.x, block.x) is some((inside, beyond)) {
+  if split_end(place.x, region.x, block.x) is some((inside, beyond)) {
     return (Pixel { x: inside, y }, Pixel { x: beyond, y })
   }
 
-  if split_end(place.y, picture.y, block.y) is some((inside, beyond)) {
+  if split_end(place.y, region.y, block.y) is some((inside, beyond)) {
     return (Pixel { x, y: inside }, Pixel { x, y: beyond })
   }
 
@@ -206,6 +206,41 @@ fn bin_readout(readout: Readout, current: Binning, factors: Binning, block: Binn
 
 fn is_even(section: Section, block: Binning) -> Bool {
   section.x.size() % block.x == 0 and section.y.size() % block.y == 0
+}
+
+// The section divides into blocks of this size, and none of them has pixels from two readouts.
+spec fn takes_blocks(section: Section, readouts: [Readout], width: Int, height: Int) -> Bool {
+  section.x.size() % width == 0 and section.y.size() % height == 0 and every readout in readouts {
+    if section.contains(readout.place) { not is_mixed(readout.place, section, width, height) }
+  }
+}
+
+// Refuses a binning that the detector can't take, and otherwise returns the size of its blocks.
+fn detector_block(camera: Camera, factors: Binning) -> Binning {
+  layout = camera.layout
+  regions = layout.regions()
+  first = regions.first() else panic("a camera has a readout, which is in a region")
+  too_large = BinRefusal.uneven(first, layout.binning, factors)
+
+  // A block that's too large to count is larger than any region.
+  block = Binning {
+    x: layout.binning.x.checked_mul(factors.x) else fail too_large,
+    y: layout.binning.y.checked_mul(factors.y) else fail too_large,
+  }
+
+  for readout in layout.readouts {
+    home = regions.first_where(region => region.section.contains(readout.place))
+      else panic("each readout lies within one region")
+    if mixed_pair(readout.place, home.section, block) is some((inside, beyond)) {
+      fail BinRefusal.mixes_readouts(source_of(camera, inside), source_of(camera, beyond))
+    }
+  }
+
+  if regions.first_where(region => not is_even(region.section, block)) is some(uneven) {
+    fail BinRefusal.uneven(uneven, layout.binning, factors)
+  }
+
+  block
 }
 
 // The readout's data begins at the edge of a block, where blocks line up with the `grid` section.
@@ -339,7 +374,9 @@ fn bin_layout(layout: Layout, factors: Binning, block: Binning) -> Layout {
   proved require every readout in layout.readouts { is_even(readout.place, block) }
   proved require not layout.is_frame_shared or fits_one_grid(layout.readouts, factors)
   claim forms_one_picture(result) and result.is_frame_shared == layout.is_frame_shared
-  claim result.picture == layout.picture and result.binning == block
+  claim result.picture == layout.picture
+    and result.binning == block
+    and result.chips == layout.chips
   claim result.readouts.size == layout.readouts.size
   claim every i in 0..layout.readouts.size {
     is_binned(result.readouts[i], block, layout.readouts[i], layout.binning, factors)
@@ -380,12 +417,9 @@ pub fn bin(camera: Camera, factors: Binning) -> Camera {
   spec width = before.binning.x * factors.x
   spec height = before.binning.y * factors.y
   claim succeeds
-    == (before.picture.x.size() % width == 0
-      and before.picture.y.size() % height == 0
-      and every readout in before.readouts {
-        not is_mixed(readout.place, before.picture, width, height)
-      }
-      and (not before.is_frame_shared or fits_one_grid(before.readouts, factors)))
+    == (every region: Region {
+      if before.has_region(region) { takes_blocks(region.section, before.readouts, width, height) }
+    } and (not before.is_frame_shared or fits_one_grid(before.readouts, factors)))
 
   claim if succeeds {
     after = result.layout
@@ -393,6 +427,7 @@ pub fn bin(camera: Camera, factors: Binning) -> Camera {
       and after.binning.x == width
       and after.binning.y == height
       and after.is_frame_shared == before.is_frame_shared
+      and after.chips == before.chips
       and after.readouts.size == before.readouts.size
       and every i in 0..before.readouts.size {
         is_binned(after.readouts[i], after.binning, before.readouts[i], before.binning, factors)
@@ -401,18 +436,20 @@ pub fn bin(camera: Camera, factors: Binning) -> Camera {
 
   // A refusal gives a true reason.
   claim if fails :mixes_readouts(a, b) {
-    a.is_true_of(before)
-      and b.is_true_of(before)
-      and a.name != b.name
-      and share_block(before.picture.x, width, a.pixel.x, b.pixel.x)
-      and share_block(before.picture.y, height, a.pixel.y, b.pixel.y)
+    a.is_true_of(before) and b.is_true_of(before) and a.name != b.name and any region: Region {
+      before.has_region(region)
+        and region.section.has(a.pixel)
+        and region.section.has(b.pixel)
+        and share_block(region.section.x, width, a.pixel.x, b.pixel.x)
+        and share_block(region.section.y, height, a.pixel.y, b.pixel.y)
+    }
   }
 
-  claim if fails :uneven(picture, current, asked) {
-    picture == before.picture
+  claim if fails :uneven(region, current, asked) {
+    before.has_region(region)
       and current == before.binning
       and asked == factors
-      and (picture.x.size() % width != 0 or picture.y.size() % height != 0)
+      and (region.section.x.size() % width != 0 or region.section.y.size() % height != 0)
   }
 
   claim if fails :off_grid(first, other) {
@@ -424,21 +461,7 @@ pub fn bin(camera: Camera, factors: Binning) -> Camera {
   }
 
   layout = camera.layout
-  uneven = BinRefusal.uneven(layout.picture, layout.binning, factors)
-
-  // A block that's too large to count is larger than any picture.
-  block = Binning {
-    x: layout.binning.x.checked_mul(factors.x) else fail uneven,
-    y: layout.binning.y.checked_mul(factors.y) else fail uneven,
-  }
-
-  for readout in layout.readouts {
-    if mixed_pair(readout.place, layout.picture, block) is some((inside, beyond)) {
-      fail BinRefusal.mixes_readouts(source_of(camera, inside), source_of(camera, beyond))
-    }
-  }
-
-  if not is_even(layout.picture, block) { fail uneven }
+  block = detector_block(camera, factors)
   if layout.is_frame_shared { check_one_grid(layout.readouts, factors) }
   cameras.from_sound(bin_layout(layout, factors, block))
 }
@@ -447,9 +470,16 @@ pub fn BinRefusal.message(self) -> Text {
   match self {
     :mixes_readouts(a, b) => "that binning would combine pixel {a.pixel} of readout {a.name} "
       + "with pixel {b.pixel} of readout {b.name}"
-    :uneven(picture, current, factors) =>
-      "the picture's {picture.x.size() / current.x}x{picture.y.size() / current.y} pixels "
-        + "don't divide into blocks of {factors}"
+    :uneven(Region { chip, section }, current, factors) => {
+      size = "{section.x.size() / current.x}x{section.y.size() / current.y}"
+      pixels = if chip is some(name) {
+        "chip {name}'s {size} pixels in the picture"
+      } else {
+        "the picture's {size} pixels"
+      }
+
+      "{pixels} don't divide into blocks of {factors}"
+    }
     :off_grid(first, other) => "that binning's blocks line up with the data of readout {first}, "
       + "and the data of readout {other} doesn't begin at the edge of one"
     :mixes_raw_pixels(earlier, later) =>

@@ -97,3 +97,51 @@ test "a shared frame's last block may end past the largest number" {
   expect binned(strips, 4, 1) == mixed
   expect binned(strips, each(1, 2), 1).starts_with("binning")
 }
+
+test "each chip's blocks begin at the lowest corner of its part of the picture" {
+  // Neither the picture, nor the dead space, nor either whole chip divides by 2.
+  mosaic = """
+    picture [2:12,1:3]
+    chip a [1:5,1:2]
+    chip b [13:9,3:2]
+    readout a DATASEC=[1:4,1:2] DETSEC=[2:5,1:2]
+    readout b DATASEC=[1:2,1:2] DETSEC=[9:10,2:3]
+    readout c DATASEC=[1:2,1:2] DETSEC=[12:11,3:2]
+    """
+  expect binned(mosaic, 2, 2) == """
+    binning 2x2
+    chip a [1:5,1:2]
+    chip b [13:9,3:2]
+    readout a DATASEC=[1:2,1:1] DETSEC=[2:5,1:2]
+    readout b DATASEC=[1:1,1:1] DETSEC=[9:10,2:3]
+    readout c DATASEC=[1:1,1:1] DETSEC=[12:11,3:2]
+    """
+
+  // This comes first, though a block of 3 doesn't divide the earlier chip either.
+  expect binned(mosaic, each(3, 4), 1)
+    == "that binning would combine pixel 10,2 of readout b with pixel 11,2 of readout c"
+}
+
+test "a block never spans two chips that touch, and the first uneven chip is named" {
+  mosaic = """
+    picture [1:12,1:1]
+    binning 2x1
+    frame shared
+    chip far [20:20,1:1]
+    chip b [7:12,1:1]
+    chip a [1:6,1:1]
+    readout a DATASEC=[1:3,1:1] DETSEC=[1:6,1:1]
+    readout b DATASEC=[4:6,1:1] DETSEC=[7:12,1:1]
+    """
+  factor = each(2, 6, Int.max_value())
+  expect binned(mosaic, factor, 1)
+    == "chip b's 3x1 pixels in the picture don't divide into blocks of {factor}x1"
+}
+
+test "a mosaic that divides evenly can still be refused for its shared frame" {
+  chips = "\nchip a [1:4,1:4]\nchip b [5:8,1:4]"
+  expect binned(pair("DATASEC=[1:4,1:4]", "DATASEC=[6:9,1:4]") + chips, 2, 2)
+    .starts_with("that binning's blocks line up with the data of readout a")
+  strips = pair("DATASEC=[1:4,1:4] BIASSEC=[9:9,1:1]", "DATASEC=[5:8,1:4] BIASSEC=[12:12,4:4]")
+  expect binned(strips + chips, 4, 4) == mixed
+}

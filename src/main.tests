@@ -450,3 +450,36 @@ test "crop refuses a window that meets no chip" with scenarios {
       == stops(1, "the window [201:261,1:101] leaves the picture [1:461,1:100]")
   })
 }
+
+test "bin works on each chip by itself, and names one that doesn't divide" with scenarios {
+  with_tool(() => {
+    one_frame = """
+      chip west [1:200,1:100]
+      chip east [461:262,100:1]
+      frame shared
+      readout w DATASEC=[1:200,1:100] BIASSEC=[401:416,1:100] DETSEC=[1:200,1:100]
+      readout e DATASEC=[400:201,1:100] BIASSEC=[417:432,1:100] DETSEC=[461:262,100:1]
+      """
+    expect run_command("bin - 4x2", input: one_frame) == prints("""
+      picture [1:461,1:100]
+      binning 4x2
+      frame shared
+      chip west [1:200,1:100]
+      chip east [461:262,100:1]
+      readout w DATASEC=[1:50,1:50] BIASSEC=[101:104,1:50] DETSEC=[1:200,1:100]
+      readout e DATASEC=[100:51,1:50] BIASSEC=[105:108,1:50] DETSEC=[461:262,100:1]
+      """)
+
+    cut = """
+      picture [1:459,1:100]
+      chip west [1:200,1:100]
+      chip east [461:262,100:1]
+      readout w1 DATASEC=[1:100,1:100] BIASSEC=[101:116,1:100] DETSEC=[1:100,1:100]
+      readout w2 DATASEC=[1:100,1:100] BIASSEC=[101:116,1:100] DETSEC=[200:101,1:100]
+      readout e1 DATASEC=[1:98,1:100] DETSEC=[459:362,100:1]
+      readout e2 DATASEC=[1:100,1:100] BIASSEC=[101:116,1:100] DETSEC=[262:361,100:1]
+      """
+    expect run_command("bin - 4x4", input: cut)
+      == stops(1, "chip east's 198x100 pixels in the picture don't divide into blocks of 4x4")
+  })
+}
