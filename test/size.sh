@@ -42,3 +42,25 @@ start=$(date +%s)
 { echo 'frame shared'; cat camera; } > piled
 [ "$("$PROGRAM" check piled | grep -c '^frame')" = 9999 ]
 echo "10,000 readouts in one frame took $(( $(date +%s) - start )) s"
+
+# A mosaic with a chip for each readout, and an odd width of dead space between them.
+awk 'BEGIN {
+  for (i = 0; i < 10000; i++) {
+    n = i * 3571 % 10000; x = n % 100 * 519; y = int(n / 100) * 2003
+    place = sprintf("[%d:%d,%d:%d]", x + 512, x + 1, y + 1, y + 2000)
+    printf "chip c%d %s\n", n, place
+    printf "readout r%d DATASEC=[11:522,1:2000] BIASSEC=[523:576,1:2000] DETSEC=%s\n", n, place
+  }
+}' > mosaic
+
+start=$(date +%s)
+"$PROGRAM" check mosaic | grep -qF '[1:51893,1:200297] from 10,000 readouts on 10,000 chips'
+"$PROGRAM" crop mosaic '[5:51889,5:200293]' | "$PROGRAM" bin - 4x4 > exposure
+[ "$("$PROGRAM" to-raw exposure 51889,200293)" = 'r9999 3,499' ]
+[ "$("$PROGRAM" to-chip exposure 51893,200297)" = 'c9999 1,2000' ]
+[ "$("$PROGRAM" from-chip exposure c9999 1,2000)" = '51893,200297' ]
+
+# When every chip has the same place, each has a line, and so does each readout that's left off.
+sed 's/^\(chip [^ ]*\) .*/\1 [1:512,1:2000]/' mosaic > piled
+[ "$("$PROGRAM" check piled | grep -c '^chip')" = 19998 ]
+echo "10,000 chips took $(( $(date +%s) - start )) s"
