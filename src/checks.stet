@@ -124,14 +124,12 @@ fn strays(layout: Layout) -> List<Problem> {
     .map(readout => Problem.off_chip(readout))
 }
 
-fn gaps_in(region: Region, readouts: [Readout]) -> List<Problem> {
+fn gaps_in(region: Region, uncovered: [Section]) -> List<Problem> {
   claim result.is_empty() == every pixel: Pixel {
-    if region.section.has(pixel) { is_covered(readouts, pixel) }
+    if region.section.has(pixel) { not uncovered.any(gap => gap.has(pixel)) }
   }
 
-  // The search takes the square of its places' count, so a chip's is given only those that meet it.
-  places = readouts.map(readout => readout.place).filter(place => place.meets(region.section))
-  holes = gaps.uncovered(region.section, places)
+  holes = gaps.within(region.section, uncovered)
   if holes.first() is some(hole) {
     // No section is empty, so any gap has a pixel that isn't covered.
     spec corner = Pixel { x: hole.x.first, y: hole.y.first }
@@ -148,7 +146,8 @@ pub fn problems(layout: Layout) -> List<Problem> {
   found.append(strays(layout))
   found.append(layout.readouts.flat_map(readout => readout_problems(readout, layout)))
   found.append(overlaps(layout.readouts))
-  found.append(layout.regions().flat_map(region => gaps_in(region, layout.readouts)))
+  uncovered = gaps.uncovered(layout.picture, layout.readouts.map(readout => readout.place))
+  found.append(layout.regions().flat_map(region => gaps_in(region, uncovered)))
   if layout.is_frame_shared {
     found.append(frames.clashes(layout.readouts).map(clash => Problem.clash(clash)))
   }

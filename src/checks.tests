@@ -293,3 +293,14 @@ test "chips may touch, but a readout can't span them, and they can't overlap any
   expect report("picture [1:4,1:4]\nchip a [1:9,1:4]\nchip b [12:9,4:1]\n{left}")
     == ["chip: chips a and b both cover [9:9,1:4]"]
 }
+
+test "gaps that differ only off a chip are one gap on it, and are listed by their rows there" {
+  expect report("""
+    chip a [2:6,2:4]
+    readout a DATASEC=[1:1,1:1] DETSEC=[1:1,3:3]
+    readout b DATASEC=[1:1,1:4] DETSEC=[4:4,1:4]
+    readout c DATASEC=[1:3,1:1] DETSEC=[1:3,1:1]
+    """)
+      .filter(line => line.starts_with("gap: "))
+    == ["gap: no readout covers [2:3,2:4] on chip a", "gap: no readout covers [5:6,2:4] on chip a"]
+}

@@ -112,3 +112,16 @@ pub fn uncovered(picture: Section, places: [Section]) -> List<Section> {
 
   found.gaps
 }
+
+// The parts of a picture's gaps that lie in this section, just as a search of it would list them.
+// Searching again for each chip would take the cube of the count, if many places cross many chips.
+pub fn within(section: Section, gaps: [Section]) -> List<Section> {
+  claim every pixel: Pixel {
+    result.any(gap => gap.has(pixel)) == (section.has(pixel) and gaps.any(gap => gap.has(pixel)))
+  }
+
+  parts = gaps.filter(gap => gap.meets(section)).map(gap => gap.common(section))
+  var found = Found {}
+  for gap in parts.sorted_by(gap => (gap.y.low(), gap.x.low())) { found.add(gap) }
+  found.gaps
+}

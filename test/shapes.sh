@@ -38,3 +38,17 @@ for shape in grid turned nested; do
     grep -qF 'from 10,000 readouts' report
   done
 done
+
+# A mosaic whose chips were written sideways, so that every readout crosses every chip.
+echo "crossed"
+awk 'BEGIN {
+  for (i = 1; i <= 5000; i++) {
+    printf "chip c%d [%d:%d,1:5001]\n", i, i, i
+    printf "readout r%d DATASEC=[1:5000,1:1] DETSEC=[1:5000,%d:%d]\n", i, i, i
+  }
+}' > camera
+code=0
+timeout 30 "$PROGRAM" check camera > report || code=$?
+[ "$code" = 1 ]
+[ "$(grep -c '^chip: readout' report)" = 5000 ]
+[ "$(grep -c '^gap: .*,5001:5001] on chip' report)" = 5000 ]
