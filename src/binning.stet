@@ -215,8 +215,45 @@ spec fn takes_blocks(section: Section, readouts: [Readout], width: Int, height: 
   }
 }
 
+spec fn regions_take_blocks(layout: Layout, width: Int, height: Int) -> Bool {
+  every region: Region {
+    if layout.has_region(region) { takes_blocks(region.section, layout.readouts, width, height) }
+  }
+}
+
+spec fn are_combined(a: Source, b: Source, layout: Layout, width: Int, height: Int) -> Bool {
+  a.is_true_of(layout) and b.is_true_of(layout) and a.name != b.name and any region: Region {
+    layout.has_region(region)
+      and region.section.has(a.pixel)
+      and region.section.has(b.pixel)
+      and share_block(region.section.x, width, a.pixel.x, b.pixel.x)
+      and share_block(region.section.y, height, a.pixel.y, b.pixel.y)
+  }
+}
+
+spec fn is_uneven(region: Region, layout: Layout, width: Int, height: Int) -> Bool {
+  layout.has_region(region)
+    and (region.section.x.size() % width != 0 or region.section.y.size() % height != 0)
+}
+
 // Refuses a binning that the detector can't take, and otherwise returns the size of its blocks.
 fn detector_block(camera: Camera, factors: Binning) -> Binning {
+  spec before = camera.layout
+  spec width = before.binning.x * factors.x
+  spec height = before.binning.y * factors.y
+  claim succeeds == regions_take_blocks(before, width, height)
+  claim if succeeds {
+    result.x == width
+      and result.y == height
+      and every readout in before.readouts { is_even(readout.place, result) }
+  }
+
+  claim if fails { fails :mixes_readouts(_, _) or fails :uneven(_, _, _) }
+  claim if fails :mixes_readouts(a, b) { are_combined(a, b, before, width, height) }
+  claim if fails :uneven(region, current, asked) {
+    current == before.binning and asked == factors and is_uneven(region, before, width, height)
+  }
+
   layout = camera.layout
   regions = layout.regions()
   first = regions.first() else panic("a camera has a readout, which is in a region")
@@ -228,16 +265,37 @@ fn detector_block(camera: Camera, factors: Binning) -> Binning {
     y: layout.binning.y.checked_mul(factors.y) else fail too_large,
   }
 
-  for readout in layout.readouts {
+  for index, readout in layout.readouts {
+    invariant every done in layout.readouts[..index] {
+      every region in regions {
+        if region.section.contains(done.place) {
+          mixed_pair(done.place, region.section, block) is none
+        }
+      }
+    }
+
     home = regions.first_where(region => region.section.contains(readout.place))
       else panic("each readout lies within one region")
+    prove every region in regions {
+      if region.section.contains(readout.place) { region.section == home.section }
+    }
+
     if mixed_pair(readout.place, home.section, block) is some((inside, beyond)) {
-      fail BinRefusal.mixes_readouts(source_of(camera, inside), source_of(camera, beyond))
+      (a, b) = (source_of(camera, inside), source_of(camera, beyond))
+      proof combined_in(home, a, b, layout, width, height)
+      fail BinRefusal.mixes_readouts(a, b)
     }
   }
 
   if regions.first_where(region => not is_even(region.section, block)) is some(uneven) {
     fail BinRefusal.uneven(uneven, layout.binning, factors)
+  }
+
+  prove every readout in layout.readouts { is_even(readout.place, block) } by {
+    if regions.first_where(region => region.section.contains(readout.place)) is some(home) {
+      even_on_grid(readout.place.x, home.section.x, block.x)
+      even_on_grid(readout.place.y, home.section.y, block.y)
+    }
   }
 
   block
@@ -417,9 +475,8 @@ pub fn bin(camera: Camera, factors: Binning) -> Camera {
   spec width = before.binning.x * factors.x
   spec height = before.binning.y * factors.y
   claim succeeds
-    == (every region: Region {
-      if before.has_region(region) { takes_blocks(region.section, before.readouts, width, height) }
-    } and (not before.is_frame_shared or fits_one_grid(before.readouts, factors)))
+    == (regions_take_blocks(before, width, height)
+      and (not before.is_frame_shared or fits_one_grid(before.readouts, factors)))
 
   claim if succeeds {
     after = result.layout
@@ -435,21 +492,9 @@ pub fn bin(camera: Camera, factors: Binning) -> Camera {
   }
 
   // A refusal gives a true reason.
-  claim if fails :mixes_readouts(a, b) {
-    a.is_true_of(before) and b.is_true_of(before) and a.name != b.name and any region: Region {
-      before.has_region(region)
-        and region.section.has(a.pixel)
-        and region.section.has(b.pixel)
-        and share_block(region.section.x, width, a.pixel.x, b.pixel.x)
-        and share_block(region.section.y, height, a.pixel.y, b.pixel.y)
-    }
-  }
-
+  claim if fails :mixes_readouts(a, b) { are_combined(a, b, before, width, height) }
   claim if fails :uneven(region, current, asked) {
-    before.has_region(region)
-      and current == before.binning
-      and asked == factors
-      and (region.section.x.size() % width != 0 or region.section.y.size() % height != 0)
+    current == before.binning and asked == factors and is_uneven(region, before, width, height)
   }
 
   claim if fails :off_grid(first, other) {

@@ -126,14 +126,14 @@ fn strays(layout: Layout) -> List<Problem> {
 
 fn gaps_in(region: Region, uncovered: [Section]) -> List<Problem> {
   claim result.is_empty() == every pixel: Pixel {
-    if region.section.has(pixel) { not uncovered.any(gap => gap.has(pixel)) }
+    if region.section.has(pixel) { not gaps.has_pixel(uncovered, pixel.x, pixel.y) }
   }
 
   holes = gaps.within(region.section, uncovered)
   if holes.first() is some(hole) {
     // No section is empty, so any gap has a pixel that isn't covered.
     spec corner = Pixel { x: hole.x.first, y: hole.y.first }
-    prove holes.any(gap => gap.has(corner))
+    prove gaps.has_pixel(holes, corner.x, corner.y)
   }
 
   holes.map(hole => Problem.gap(hole, region.chip))

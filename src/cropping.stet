@@ -3,7 +3,7 @@
 
 import ./axes { Axis }
 import ./cameras { Camera }
-import ./checks { are_apart, forms_one_picture, is_covered, is_usable }
+import ./checks { are_apart, are_within_chips, forms_one_picture, is_covered, is_usable }
 import ./frames { are_apart_in_frame, owns, share_raw_pixel }
 import ./layouts { Binning, Layout, Readout, have_distinct_names }
 import ./sections { Pixel, Position, Section, Span }
@@ -286,15 +286,50 @@ fn crop_readout(readout: Readout, binning: Binning, window: Section, cuts: Cuts)
     begins_alike(result.data_section, readout.data_section)
   }
 
-  claim result.name == readout.name
-  claim window.contains(result.place) and readout.place.contains(result.place)
-  claim every pixel: Pixel {
-    result.place.has(pixel) == (readout.place.has(pixel) and window.has(pixel))
-  }
+  claim is_trimmed(result, readout, window)
 
   (x, strip_x) = crop_axis(readout.x_axis(binning), readout.strip?.x, window.x, cuts.columns)
   (y, strip_y) = crop_axis(readout.y_axis(binning), readout.strip?.y, window.y, cuts.rows)
   layouts.readout_from_axes(readout.name, x, y, strip_x, strip_y)
+}
+
+// The new readout has the same name, and just the part of the place that's in the window.
+spec fn is_trimmed(new: Readout, readout: Readout, window: Section) -> Bool {
+  new.name == readout.name
+    and window.contains(new.place)
+    and readout.place.contains(new.place)
+    and every pixel: Pixel {
+      new.place.has(pixel) == (readout.place.has(pixel) and window.has(pixel))
+    }
+}
+
+// `kept` is the layout's readouts that the window meets.
+fn crop_readouts(kept: [Readout], layout: Layout, window: Section) -> List<Readout> {
+  proved require every readout in layout.readouts {
+    is_usable(readout, layout.binning) and not splits_pixels(readout, layout.binning, window)
+  }
+
+  proved require every readout in kept {
+    layout.readouts.has(readout) and readout.place.meets(window)
+  }
+
+  claim result.size == kept.size
+  claim every i in 0..kept.size { is_cropped(result[i], kept[i], layout, window) }
+  claim every i in 0..kept.size {
+    is_usable(result[i], layout.binning) and is_trimmed(result[i], kept[i], window)
+  }
+
+  claim if layout.is_frame_shared and are_apart_in_frame(kept) { are_apart_in_frame(result) }
+
+  binning = layout.binning
+  if layout.is_frame_shared {
+    cuts = cuts_for(layout.readouts, binning, window)
+    kept.map(readout => crop_readout(readout, binning, window, cuts))
+  } else {
+    kept.map(
+      readout => crop_readout(readout, binning, window, cuts_for([readout], binning, window))
+    )
+  }
 }
 
 spec fn is_dead_space(window: Section, layout: Layout) -> Bool {
@@ -315,34 +350,11 @@ fn crop_layout(layout: Layout, window: Section) -> Layout {
     any readout in layout.readouts { is_cropped(new, readout, layout, window) }
   }
 
-  binning = layout.binning
   kept = layout.readouts.filter(readout => readout.place.meets(window))
-  readouts = if layout.is_frame_shared {
-    cuts = cuts_for(layout.readouts, binning, window)
-    kept.map(readout => crop_readout(readout, binning, window, cuts))
-  } else {
-    kept.map(
-      readout => crop_readout(readout, binning, window, cuts_for([readout], binning, window))
-    )
-  }
-
-  // Each part of the check holds of the readouts that are kept, and still does once they're
-  // cropped.
-  prove are_apart(kept) and have_distinct_names(kept)
-  prove not layout.is_frame_shared or are_apart_in_frame(kept)
-  prove every i in 0..kept.size { readouts[i].name == kept[i].name }
-  prove every i in 0..kept.size { is_cropped(readouts[i], kept[i], layout, window) }
-  prove are_apart(readouts)
-  prove not layout.is_frame_shared or are_apart_in_frame(readouts)
-  prove every pixel: Pixel {
-    if window.has(pixel) and layout.is_live(pixel) { is_covered(kept, pixel) }
-  }
-
-  prove every pixel: Pixel {
-    if window.has(pixel) and layout.is_live(pixel) { is_covered(readouts, pixel) }
-  }
-
-  Layout { ..layout, picture: window, readouts }
+  proof kept_are_sound(layout, window, kept)
+  cropped = Layout { ..layout, picture: window, readouts: crop_readouts(kept, layout, window) }
+  proof still_one_picture(cropped, layout, kept)
+  cropped
 }
 
 pub fn crop(camera: Camera, window: Section) -> Camera {

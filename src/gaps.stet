@@ -3,7 +3,7 @@
 
 import ./sections { Pixel, Position, Section, Span }
 
-spec fn has_pixel(sections: [Section], x: Position, y: Position) -> Bool {
+pub spec fn has_pixel(sections: [Section], x: Position, y: Position) -> Bool {
   any section in sections { section.x.has(x) and section.y.has(y) }
 }
 
@@ -116,12 +116,25 @@ pub fn uncovered(picture: Section, places: [Section]) -> List<Section> {
 // The parts of a picture's gaps that lie in this section, just as a search of it would list them.
 // Searching again for each chip would take the cube of the count, if many places cross many chips.
 pub fn within(section: Section, gaps: [Section]) -> List<Section> {
-  claim every pixel: Pixel {
-    result.any(gap => gap.has(pixel)) == (section.has(pixel) and gaps.any(gap => gap.has(pixel)))
+  claim every x: Position, y: Position {
+    has_pixel(result, x, y) == (section.x.has(x) and section.y.has(y) and has_pixel(gaps, x, y))
   }
 
   parts = gaps.filter(gap => gap.meets(section)).map(gap => gap.common(section))
   var found = Found {}
-  for gap in parts.sorted_by(gap => (gap.y.low(), gap.x.low())) { found.add(gap) }
+  prove every x: Position, y: Position {
+    has_pixel(parts, x, y) == (section.x.has(x) and section.y.has(y) and has_pixel(gaps, x, y))
+  }
+
+  sorted = parts.sorted_by(gap => (gap.y.low(), gap.x.low()))
+  for index, gap in sorted {
+    invariant every x: Position, y: Position {
+      has_pixel(found.gaps, x, y) == has_pixel(sorted[..index], x, y)
+    }
+
+    found.add(gap)
+  }
+
+  prove every x: Position, y: Position { has_pixel(found.gaps, x, y) == has_pixel(sorted, x, y) }
   found.gaps
 }

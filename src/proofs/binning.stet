@@ -71,3 +71,23 @@ proof fn stays_in_its_blocks(
     }
   }
 }
+
+proof fn even_on_grid(place: Span, region: Span, size: Position) {
+  require region.contains(place) and is_on_grid(place, region, size) and region.size() % size == 0
+  claim place.size() % size == 0
+}
+
+proof fn combined_in(
+  region: Region,
+  a: Source,
+  b: Source,
+  layout: Layout,
+  width: Int,
+  height: Int,
+) {
+  require a.is_true_of(layout) and b.is_true_of(layout) and a.name != b.name
+  require layout.has_region(region) and region.section.has(a.pixel) and region.section.has(b.pixel)
+  require share_block(region.section.x, width, a.pixel.x, b.pixel.x)
+  require share_block(region.section.y, height, a.pixel.y, b.pixel.y)
+  claim are_combined(a, b, layout, width, height)
+}

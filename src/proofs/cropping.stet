@@ -142,3 +142,57 @@ proof fn readouts_stay_apart(
     prove from_a.meets(from_b)
   }
 }
+
+spec fn are_sound_in(kept: [Readout], layout: Layout, window: Section) -> Bool {
+  kept.size > 0
+    and are_apart(kept)
+    and have_distinct_names(kept)
+    and are_within_chips(kept, layout.chips)
+    and (not layout.is_frame_shared or are_apart_in_frame(kept))
+    and every pixel: Pixel {
+      if window.has(pixel) and layout.is_live(pixel) { is_covered(kept, pixel) }
+    }
+}
+
+// Each part of the check holds of the readouts that are kept.
+proof fn kept_are_sound(layout: Layout, window: Section, kept: [Readout]) {
+  require forms_one_picture(layout) and layout.is_well_formed()
+  require layout.picture.contains(window) and not is_dead_space(window, layout)
+  require kept == layout.readouts.filter(readout => readout.place.meets(window))
+  claim are_sound_in(kept, layout, window)
+
+  prove every pixel: Pixel {
+    if window.has(pixel) and layout.is_live(pixel) { is_covered(kept, pixel) }
+  }
+
+  lit = if layout.chips.first_where(chip => chip.place.meets(window)) is some(chip) {
+    chip.place.common(window)
+  } else {
+    window
+  }
+
+  prove is_covered(kept, Pixel { x: lit.x.first, y: lit.y.first })
+}
+
+// And it still does once they're cropped.
+proof fn still_one_picture(new: Layout, layout: Layout, kept: [Readout]) {
+  require forms_one_picture(layout) and layout.is_well_formed()
+  require layout.picture.contains(new.picture) and are_sound_in(kept, layout, new.picture)
+  require new.chips == layout.chips and new.readouts.size == kept.size
+  require not new.is_frame_shared or are_apart_in_frame(new.readouts)
+  require every i in 0..kept.size {
+    is_usable(new.readouts[i], new.binning) and is_trimmed(new.readouts[i], kept[i], new.picture)
+  }
+
+  claim forms_one_picture(new) and new.is_well_formed()
+
+  prove are_apart(new.readouts)
+  prove are_within_chips(new.readouts, new.chips)
+  prove every pixel: Pixel {
+    if new.is_live(pixel) { is_covered(kept, pixel) }
+  }
+
+  prove every pixel: Pixel {
+    if new.is_live(pixel) { is_covered(new.readouts, pixel) }
+  }
+}
