@@ -104,3 +104,21 @@ pub fn from_chip(camera: Camera, name: Str, own: Pixel) -> Text {
   chip = mapping.find_chip(camera, name)
   "{mapping.from_chip(camera, ChipPixel { chip, pixel: own })}"
 }
+
+// Give `from-chip` the name and the pixel that `to-chip` printed, and it prints the pixel that you
+// began with, and the other way around.
+pub proof fn chip_lines_undo_each_other(camera: Camera, name: Str, own: Pixel, pixel: Pixel) {
+  require camera.layout.chips.any(chip => chip.name == name and chip.puts(own, pixel))
+  claim to_chip(camera, pixel) == name.bytes + " " + own.spelled()
+  claim from_chip(camera, name, own) == pixel.spelled()
+}
+
+// A crop or a binning keeps the chips, so neither changes an answer, or whether there is one.
+pub fn chip_lines_agree(a: Camera, b: Camera, name: Str, pixel: Pixel) -> Bool {
+  require a.layout.chips == b.layout.chips
+  claim result
+
+  (some(to_chip(a, pixel)) catch _ { none }) == (some(to_chip(b, pixel)) catch _ { none })
+    and (some(from_chip(a, name, pixel)) catch _ { none })
+      == (some(from_chip(b, name, pixel)) catch _ { none })
+}

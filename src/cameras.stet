@@ -2,10 +2,27 @@
 
 import ./checks { Problem, forms_one_picture }
 import ./layouts { Layout }
+import ./sections { Pixel }
 
 pub type Camera { pub readonly layout: Layout }
   claim forms_one_picture(@layout)
   claim @layout.is_well_formed()
+
+// No light that falls on a chip in the picture is lost or counted twice, and none is made up for
+// the dead space. This is worded without the check's own terms, so that a slip in those would show.
+pub proof fn mosaic_is_read_once(camera: Camera, pixel: Pixel) {
+  spec chips = camera.layout.chips
+  spec readouts = camera.layout.readouts
+
+  require chips.size > 0
+
+  claim readouts.count(readout => readout.place.has(pixel))
+    == if camera.layout.picture.has(pixel) and chips.any(chip => chip.place.has(pixel)) {
+      1
+    } else {
+      0
+    }
+}
 
 pub data NotOnePicture { problems: List<Problem> }
 

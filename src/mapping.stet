@@ -156,6 +156,22 @@ pub fn from_chip(camera: Camera, own: ChipPixel) -> Pixel {
   Pixel { x: chip.place.x.after(own.pixel.x - 1), y: chip.place.y.after(own.pixel.y - 1) }
 }
 
+// Every pixel of a chip maps to the detector and back to itself.
+pub fn returns_to_chip(camera: Camera, own: ChipPixel) -> Bool {
+  require own.chip < camera.layout.chips.size
+  claim if from_chip(camera, own) returns _ { succeeds and result }
+
+  to_chip(camera, from_chip(camera, own)) == own
+}
+
+// Every detector pixel that's on a chip maps to it and back to itself.
+pub fn returns_from_chip(camera: Camera, pixel: Pixel) -> Bool {
+  require camera.layout.chips.any(chip => chip.place.has(pixel))
+  claim succeeds and result
+
+  from_chip(camera, to_chip(camera, pixel)) == pixel
+}
+
 pub fn Unmapped.message(self) -> Text {
   match self {
     :no_readout(name) => "no readout is named {name}"
