@@ -441,6 +441,8 @@ fn bin_layout(layout: Layout, factors: Binning, block: Binning) -> Layout {
   }
 
   readouts = layout.readouts.map(readout => bin_readout(readout, layout.binning, factors, block))
+
+  // No place moves, so the picture and its chips are covered as they were.
   prove every i in 0..readouts.size { readouts[i].place == layout.readouts[i].place }
   prove every later in 0..readouts.size {
     every earlier in 0..later {

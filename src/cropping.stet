@@ -63,6 +63,8 @@ fn axis_in_window(axis: Axis, window: Span) -> Axis {
   kept = axis.place.common(window)
   low_end = (kept.low() - axis.place.low()) / axis.factor
   high_end = (axis.place.high() - kept.high()) / axis.factor
+
+  // What's kept is a whole number of raw pixels.
   prove kept.size() == (axis.data_span.size() - low_end - high_end) * axis.factor
   (below, above) = if axis.is_flipped() { (high_end, low_end) } else { (low_end, high_end) }
   trimmed = Axis {

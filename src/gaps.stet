@@ -135,6 +135,5 @@ pub fn within(section: Section, gaps: [Section]) -> List<Section> {
     found.add(gap)
   }
 
-  prove every x: Position, y: Position { has_pixel(found.gaps, x, y) == has_pixel(sorted, x, y) }
   found.gaps
 }

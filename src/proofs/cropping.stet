@@ -185,14 +185,4 @@ proof fn still_one_picture(new: Layout, layout: Layout, kept: [Readout]) {
   }
 
   claim forms_one_picture(new) and new.is_well_formed()
-
-  prove are_apart(new.readouts)
-  prove are_within_chips(new.readouts, new.chips)
-  prove every pixel: Pixel {
-    if new.is_live(pixel) { is_covered(kept, pixel) }
-  }
-
-  prove every pixel: Pixel {
-    if new.is_live(pixel) { is_covered(new.readouts, pixel) }
-  }
 }

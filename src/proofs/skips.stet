@@ -49,7 +49,7 @@ pub proof fn stay_apart(skips: Skips, a: Span, b: Span, new: Int) {
 
   // Each span moves to between two counts, and the counts never go down.
   moves_between_counts(skips, a, new)
-  moves_between_counts(skips, b, new)
+  moves_between_counts(skips, b, new)  // The same goes for the other span.
 }
 
 pub proof fn all_read(skips: Skips, low: Int, high: Int) {
