@@ -1,7 +1,7 @@
 # Notes
 
 ## Open questions
-None.
+- Should `--strip-width` make room for a strip that has none? A strip keeps its lowest column and no data moves, so a widened prescan can run into its own data, and in a shared frame a strip can run into another readout's data or strip, as in `bin examples/shared.txt 2x2 --strip-width 32`. That would break rules 1, 3 and 5, so it's refused. To describe such a controller, what follows the strip would have to move along.
 
 ## Rules that must always hold
 1. A camera passes the check exactly when its pieces form one picture: every pixel of the picture comes from one readout, and none from two. In a mosaic that goes for the pixels that are on a chip, and no pixel of the dead space comes from any readout. No two chips overlap, and each readout lies within one. In a shared frame, no raw pixel may belong to two readouts either, as data or as strip.
@@ -10,6 +10,7 @@ None.
 4. A binning that would combine pixels from two readouts is refused, on the detector or in a shared frame.
 5. Cropping or binning never moves or mirrors the sky: the new strings form one picture, with each pixel where it was on the detector. Those for a shared frame pass the check as a shared frame, and those for a mosaic as a mosaic of the same chips.
 6. `to-chip` and `from-chip` undo each other, and no crop or binning changes their answers.
+7. With `--strip-width`, every strip that's written has exactly that many columns. The option changes no DATASEC or DETSEC, and without it `bin` sets no strip's width.
 
 ## Other rules
 - Every command but `check` refuses a layout that fails the check.
@@ -35,7 +36,11 @@ None.
 - Blocks of binned pixels begin at the picture's lowest corner, which after a crop is the window's. In a mosaic, each chip's begin at the lowest corner of its part of the picture, even if it's flipped, and never span two chips.
 - A binning that leaves pixels over at the picture's edge is refused, so crop first. In a mosaic, only each chip's part of the picture has to divide evenly, and the refusal names the first chip whose part doesn't. It comes after the refusal to combine two readouts, unless the block's size is too large to count.
 - Binning a binned layout multiplies the factors.
-- In a raw image, blocks line up with the data and are numbered from the first whole one. A strip is binned with its data, and keeps only the blocks that are wholly inside it.
+- In a raw image, blocks line up with the data and are numbered from the first whole one. A strip is binned with its data, and keeps only the blocks that are wholly inside it, unless `--strip-width` then sets its columns.
 - A shared frame is binned on one grid, lined up with the first readout's data. After the other refusals, a binning is refused if another readout's data doesn't begin at a block's edge, and then if a block would hold raw pixels of two readouts, even if both are strips. Both refusals name the two readouts.
 - The columns and rows before a shared frame's first whole block are dropped, so two strips may both be in them. At the far end every block counts, since a layout doesn't say where the frame ends.
-- If a crop or a binning leaves nothing of a strip, the readout is written without BIASSEC, with a warning on standard error.
+- If a crop or a binning leaves nothing of a strip, the readout is written without BIASSEC, with a warning on standard error. `--strip-width` doesn't bring it back.
+- With `--strip-width`, a strip's columns run the way that they did in the layout that was read, even if the binning alone would leave just one. A strip that was one column wide there runs forward.
+- A width is written like one of a pixel's numbers: digits with no sign, which may be padded, from 1 to 9223372036854775807. That's also the largest column.
+- A width is only judged once the binning has passed its own refusals. It's refused for the first readout whose strip would pass the largest column or overlap its own data, and for the column if both are true. After that, in a shared frame, it's refused for the first clash that `check` would list.
+- Only the new layout's sections are in a strip's way. It may take in raw pixels that belong to no readout there, even those of a strip that the binning dropped.
