@@ -13,6 +13,7 @@ import ./cropping { CropRefusal }
 import ./layouts { Binning, Malformed }
 import ./mapping { Unmapped }
 import ./sections { Pixel, Section }
+import ./strips { Width, WidthRefusal }
 
 // Works with the section strings of a camera that has several readouts.
 // LAYOUT is a file, or - for standard input, with a line like this for each readout:
@@ -31,10 +32,15 @@ type Command =
   | from_chip(layout: cli.FileOrDash, chip: Text, pixel: Pixel)
   // write new strings for a window, such as '[1:512,1:512]'
   | crop(layout: cli.FileOrDash, window: Section)
-  // write new strings for a binning, such as 2x2
-  | bin(layout: cli.FileOrDash, factors: Binning)
+  // write new strings for a binning, such as 2x2 or 2x2 --strip-width 32
+  | bin(layout: cli.FileOrDash, factors: Binning, BinOptions)
+
+data BinOptions {
+  strip_width: Width?,  // give each strip N columns of the binned raw image
+}
 
 Command is cli.Cli
+BinOptions is cli.Cli { strip_width as "--strip-width N" }
 
 // Unlike Console.print, this fails if the output is lost.
 fn write(text: Str) { io.with_stdout(add => add(text)) }
@@ -108,9 +114,15 @@ fn run(command: Command) -> u8 {
     }
   }
 
-  claim if succeeds and command is :bin(_, factors) {
+  claim if succeeds and command is :bin(_, factors, BinOptions { strip_width: none }) {
     any load(_) returned camera {
       io.printed() == binning.bin(camera, factors).layout.spelled()
+    }
+  }
+
+  claim if succeeds and command is :bin(_, factors, BinOptions { strip_width: some(width) }) {
+    any load(_) returned camera {
+      io.printed() == strips.bin_to_width(camera, factors, width.columns).layout.spelled()
     }
   }
 
@@ -124,6 +136,7 @@ fn run(command: Command) -> u8 {
       or answers.from_chip failed _
       or cropping.crop failed _
       or binning.bin failed _
+      or strips.bin_to_width failed _
   }
 
   claim if fails and not write failed _ and command is not :check(_) { io.printed() == "" }
@@ -138,9 +151,14 @@ fn run(command: Command) -> u8 {
       camera = load(file)
       print_exposure(camera, cropping.crop(camera, window))
     }
-    :bin(file, factors) => {
+    :bin(file, factors, options) => {
       camera = load(file)
-      print_exposure(camera, binning.bin(camera, factors))
+      exposure = match options.strip_width {
+        some(width) => strips.bin_to_width(camera, factors, width.columns)
+        none => binning.bin(camera, factors)
+      }
+
+      print_exposure(camera, exposure)
     }
   }
 
@@ -161,6 +179,7 @@ fn main() -> u8 {
       NotOnePicture(broken) => complain(1, broken.message())
       Unmapped(reason) => complain(1, reason.message())
       BinRefusal(reason) => complain(1, reason.message())
+      WidthRefusal(reason) => complain(1, reason.message())
       CropRefusal(reason) => complain(1, reason.message())
     }
   }

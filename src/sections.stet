@@ -130,7 +130,7 @@ pub fn parse_pair(text: Str, separator: Ascii) -> (Position, Position)? {
   (try parse_position(before), try parse_position(after))
 }
 
-fn parse_position(text: Str) -> Position? {
+pub fn parse_position(text: Str) -> Position? {
   claim every position: Position {
     if text == signed_decimal(position) { result == position }
   }

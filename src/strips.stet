@@ -5,7 +5,20 @@ import ./binning
 import ./cameras { Camera }
 import ./frames { Clash }
 import ./layouts { Binning, Layout, Readout }
-import ./sections { Position, Section }
+import ./sections { Position, Section, parse_position }
+
+// It's read like one of a pixel's numbers.
+pub data Width { columns: Position }
+
+pub Width is Shown {
+  fn text(self) -> Text { "{@columns}" }
+}
+
+pub Width is FromText {
+  misfit = "must be a whole number of columns from 1 up, such as 32"
+
+  fn read(text: Str) -> Width? { Width { columns: try parse_position(text) } }
+}
 
 pub type WidthRefusal =
   | past_last_column(name: Text)
