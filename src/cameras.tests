@@ -4,6 +4,7 @@ import ./cropping
 import ./layouts { Binning, Readout }
 import ./mapping { RawPixel }
 import ./sections { Pixel, Section, Span }
+import ./strips
 
 // What a raw column or row holds: the light of some detector positions, part of a strip, or
 // neither.
@@ -26,7 +27,12 @@ type Side = left | right | below | above
 type Strip { side: Side, across: Reach, up: Reach }
 
 type Chip { across: Wiring, up: Wiring, strip: Strip }
-type Step = crop(left: Margin, right: Margin, bottom: Margin, top: Margin) | bin(Length, Length)
+type Width = Int where 1 <= it <= 8
+
+type Step =
+  | crop(left: Margin, right: Margin, bottom: Margin, top: Margin)
+  | bin(Length, Length)
+  | bin_to_width(Length, Length, Width)
 
 fn range_text(low: Int, high: Int, is_backward: Bool) -> Text {
   if is_backward { "{high}:{low}" } else { "{low}:{high}" }
@@ -88,6 +94,7 @@ fn has_strip(image: RawImage) -> Bool {
 }
 
 fn is_lit(line: Line) -> Bool { not line.light.is_empty() }
+fn is_lit_strip(line: Line) -> Bool { is_lit(line) and line.is_strip }
 
 // Returns false if a line is only partly in the window.
 fn crop_lines(edit lines: List<Line>, low: Int, high: Int) -> Bool {
@@ -130,6 +137,22 @@ fn model_bin(images: [RawImage], x: Int, y: Int) -> List<RawImage>? {
   var binned = copy images
   for edit image in binned {
     if not bin_lines(edit image.columns, x) or not bin_lines(edit image.rows, y) { return none }
+  }
+
+  binned
+}
+
+// It's none if a pixel would be both strip and data.
+fn model_bin_to_width(images: [RawImage], x: Int, y: Int, width: Int) -> List<RawImage>? {
+  var binned = try model_bin(images, x, y)
+  for i, was in images {
+    edit image = binned[i]
+    if not has_strip(image) { continue }
+    low = image.columns.find_where(line => line.is_strip) else panic("it has a strip")
+    image.columns.grow_to(low + width, Line {})
+    for at in 0..image.columns.size { image.columns[at].is_strip = low <= at < low + width }
+    if was.columns.count(line => line.is_strip) == 1 { image.chip.strip.across.is_backward = false }
+    if image.columns.any(is_lit_strip) and image.rows.any(is_lit_strip) { return none }
   }
 
   binned
@@ -220,6 +243,10 @@ test "any crops and binnings agree with doing them to every pixel" (
       :bin(x, y) => {
         exposure = some(binning.bin(camera, Binning { x, y })) catch _ { none }
         expected = model_bin(images, x, y)
+      }
+      :bin_to_width(x, y, width) => {
+        exposure = some(strips.bin_to_width(camera, Binning { x, y }, width)) catch _ { none }
+        expected = model_bin_to_width(images, x, y, width)
       }
     }
 

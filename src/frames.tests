@@ -5,6 +5,7 @@ import ./cameras { Camera }
 import ./cropping
 import ./layouts { Binning }
 import ./sections { Span }
+import ./strips
 
 // A raw pixel of data has the light of some detector pixels, and one of a strip has none.
 type Cell { owner: Text, light: List<(Int, Int)> }
@@ -21,7 +22,12 @@ type Strip { x: Offset, y: Offset, width: Offset, height: Offset, ways: Ways }
 // The data is a whole number of steps from the frame's margin, unless it's nudged.
 type Nudge = right | up
 type Chip { x: Margin, y: Margin, nudge: Nudge?, data_ways: Ways, place_ways: Ways, strip: Strip? }
-type Step = crop(left: Margin, right: Margin, bottom: Margin, top: Margin) | bin(Factor, Factor)
+type Width = Int where 1 <= it <= 6
+
+type Step =
+  | crop(left: Margin, right: Margin, bottom: Margin, top: Margin)
+  | bin(Factor, Factor)
+  | bin_to_width(Factor, Factor, Width)
 
 // A rectangle, by how many columns and rows come before it.
 type Patch { x: Int, y: Int, width: Int, height: Int }
@@ -142,6 +148,37 @@ fn model_bin(frame: Frame, width: Int, height: Int) -> Frame? {
   binned
 }
 
+fn strip_columns(frame: Frame, owner: Str) -> Set<Int> {
+  Set.of(frame.filter_map((raw, cell) => if cell.owner == owner and cell.light.is_empty() {
+    raw.0
+  } else {
+    none
+  }))
+}
+
+// Takes every strip out, and lays it again from its lowest column. It's none if a pixel is taken.
+fn model_width(frame: Frame, width: Int) -> Frame? {
+  var resized = copy frame
+  resized.retain((_, cell) => not cell.light.is_empty())
+  for (x, y), cell in frame {
+    if not cell.light.is_empty() or strip_columns(frame, cell.owner).any(at => at < x) { continue }
+    for column in x..x + width {
+      if resized.has((column, y)) { return none }
+      resized[(column, y)] = cell
+    }
+  }
+
+  resized
+}
+
+// A strip of one column runs forward once it's given a width.
+fn turn_thin_strips(edit chips: [Chip; 4], frame: Frame) {
+  for i in 0..4 {
+    if strip_columns(frame, "r{i}").size != 1 { continue }
+    if edit chips[i].strip is some(strip) { strip.ways.across = false }
+  }
+}
+
 fn ordered(span: Span) -> List<Int> {
   step = if span.last < span.first { -1 } else { 1 }
   List.filled_by((span.last - span.first).abs() + 1, i => span.first + i * step)
@@ -208,7 +245,7 @@ test "any crops and binnings of a shared frame agree with doing them to every pi
 
   // A common scale lets more binnings succeed.
   (text, start) = build(chips, sizes, scale, margins)
-  var camera = cameras.assemble(layouts.parse(text)), frame = start
+  var camera = cameras.assemble(layouts.parse(text)), frame = start, turned = chips
   expect_same(text, frame, chips)
   for step in steps {
     var exposure: Camera? = none, expected: Frame? = none
@@ -223,11 +260,16 @@ test "any crops and binnings of a shared frame agree with doing them to every pi
         exposure = some(binning.bin(camera, Binning { x, y })) catch _ { none }
         expected = model_bin(frame, x, y)
       }
+      :bin_to_width(x, y, width) => {
+        exposure = some(strips.bin_to_width(camera, Binning { x, y }, width)) catch _ { none }
+        if model_bin(frame, x, y) is some(binned) { expected = model_width(binned, width) }
+        if expected is not none { turn_thin_strips(edit turned, frame) }
+      }
     }
 
     expect (exposure is none) == (expected is none)
     camera = exposure else continue
     frame = expected else continue
-    expect_same(camera.layout.written(), frame, chips)
+    expect_same(camera.layout.written(), frame, turned)
   }
 }
