@@ -3,9 +3,10 @@
 
 import ./binning
 import ./cameras { Camera }
-import ./frames { Clash }
+import ./checks { forms_one_picture }
+import ./frames { Clash, owns, share_raw_pixel }
 import ./layouts { Binning, Layout, Readout }
-import ./sections { Position, Section, parse_position }
+import ./sections { Pixel, Position, Section, parse_position }
 
 // It's read like one of a pixel's numbers.
 pub data Width { columns: Position }
@@ -17,7 +18,13 @@ pub Width is Shown {
 pub Width is FromText {
   misfit = "must be a whole number of columns from 1 up, such as 32"
 
-  fn read(text: Str) -> Width? { Width { columns: try parse_position(text) } }
+  fn read(text: Str) -> Width? {
+    claim every columns: Position {
+      if text == signed_decimal(columns) { result == Width { columns } }
+    }
+
+    Width { columns: try parse_position(text) }
+  }
 }
 
 pub type WidthRefusal =
@@ -25,8 +32,95 @@ pub type WidthRefusal =
   | on_data(name: Text, at: Section)
   | clash(Clash)
 
+// The binned readout's strip would have this raw pixel if it were given the width.
+spec fn would_take(binned: Readout, width: Position, raw: Pixel) -> Bool {
+  binned.strip is some(strip)
+    and strip.x.low() <= raw.x < strip.x.low() + width
+    and strip.y.has(raw.y)
+}
+
+spec fn would_own(binned: Readout, width: Position, raw: Pixel) -> Bool {
+  binned.data_section.has(raw) or would_take(binned, width, raw)
+}
+
+spec fn would_pass_last_column(binned: Readout, width: Position) -> Bool {
+  binned.strip is some(strip) and strip.x.low() + width - 1 > Int.max_value()
+}
+
+spec fn would_take_data(binned: Readout, width: Position) -> Bool {
+  any raw: Pixel {
+    binned.data_section.has(raw) and would_take(binned, width, raw)
+  }
+}
+
+spec fn would_clash(a: Readout, b: Readout, width: Position) -> Bool {
+  opaque
+  any raw: Pixel { would_own(a, width, raw) and would_own(b, width, raw) }
+}
+
+spec fn has_room(binned: Layout, width: Position) -> Bool {
+  every later in 0..binned.readouts.size {
+    readout = binned.readouts[later]
+    not would_pass_last_column(readout, width)
+      and not would_take_data(readout, width)
+      and every earlier in 0..later {
+        not (binned.is_frame_shared and would_clash(binned.readouts[earlier], readout, width))
+      }
+  }
+}
+
+spec fn WidthRefusal.is_true_of(self, binned: Layout, width: Position) -> Bool {
+  match self {
+    :past_last_column(name) => any readout in binned.readouts {
+      readout.name == name and would_pass_last_column(readout, width)
+    }
+    :on_data(name, _) => any readout in binned.readouts {
+      readout.name == name and would_take_data(readout, width)
+    }
+    :clash(clash) => binned.is_frame_shared and any later in 0..binned.readouts.size {
+      any earlier in 0..later {
+        (a, b) = (binned.readouts[earlier], binned.readouts[later])
+        a.name == clash.earlier and b.name == clash.later and would_clash(a, b, width)
+      }
+    }
+  }
+}
+
+// Only the strip's columns differ. They begin at the same lowest one, and run as the original's do.
+spec fn is_resized(new: Readout, binned: Readout, original: Readout, width: Position) -> Bool {
+  new == Readout { ..binned, strip: new.strip }
+    and if binned.strip is some(strip) {
+      new.strip is some(resized)
+        and original.strip is some(was)
+        and resized.x.size() == width
+        and resized.x.low() == strip.x.low()
+        and resized.x.runs_like(was.x)
+        and resized.y == strip.y
+    } else {
+      new.strip is none
+    }
+}
+
+spec fn has_resized_strips(
+  new: Layout,
+  binned: Layout,
+  originals: [Readout],
+  width: Position,
+) -> Bool {
+  new == Layout { ..binned, readouts: new.readouts }
+    and new.readouts.size == binned.readouts.size == originals.size
+    and every i in 0..originals.size {
+      is_resized(new.readouts[i], binned.readouts[i], originals[i], width)
+    }
+}
+
 // The direction comes from the original, since a strip that's binned to one column has lost it.
 fn with_width(binned: Readout, original: Readout, width: Position) -> Readout {
+  proved require binned.strip is none or original.strip is not none
+  claim never panics
+  claim fails == (would_pass_last_column(binned, width) or would_take_data(binned, width))
+  claim if succeeds { is_resized(result, binned, original, width) }
+
   strip = binned.strip else return binned
   was = original.strip else panic("a binning makes no new strip")
   low = strip.x.low()
@@ -39,19 +133,91 @@ fn with_width(binned: Readout, original: Readout, width: Position) -> Readout {
   Readout { ..binned, strip: resized }
 }
 
-// Bins the camera, and then gives each strip that's left this many columns, from its lowest one up.
-pub fn bin_to_width(camera: Camera, factors: Binning, width: Position) -> Camera {
-  binned = binning.bin(camera, factors).layout
+fn resize_strips(binned: Layout, originals: [Readout], width: Position) -> Layout {
+  proved require forms_one_picture(binned) and binned.is_well_formed()
+  proved require originals.size == binned.readouts.size
+  proved require every i in 0..originals.size {
+    binned.readouts[i].strip is none or originals[i].strip is not none
+  }
+
+  claim succeeds == has_room(binned, width)
+  claim if fails WidthRefusal(reason) { reason.is_true_of(binned, width) }
+  claim if succeeds { forms_one_picture(result) and result.is_well_formed() }
+  claim if succeeds { has_resized_strips(result, binned, originals, width) }
+
   var readouts = List<Readout>()
   for index, readout in binned.readouts {
-    readouts.push(with_width(readout, camera.layout.readouts[index], width))
+    invariant readouts.size == index
+    invariant every i in 0..index {
+      is_resized(readouts[i], binned.readouts[i], originals[i], width)
+        and not would_pass_last_column(binned.readouts[i], width)
+        and not would_take_data(binned.readouts[i], width)
+    }
+
+    readouts.push(with_width(readout, originals[index], width))
+  }
+
+  prove every i in 0..readouts.size { readouts[i].place == binned.readouts[i].place }
+  prove every later in 0..readouts.size {
+    every earlier in 0..later {
+      share_raw_pixel(readouts[earlier], readouts[later])
+        == would_clash(binned.readouts[earlier], binned.readouts[later], width)
+    }
+  } by {
+    clash_as_foreseen(
+      readouts[earlier],
+      readouts[later],
+      binned.readouts[earlier],
+      binned.readouts[later],
+      width,
+    )
   }
 
   if binned.is_frame_shared and frames.clashes(readouts).first() is some(clash) {
     fail WidthRefusal.clash(clash)
   }
 
-  cameras.from_sound(Layout { ..binned, readouts })
+  Layout { ..binned, readouts }
+}
+
+proof fn clash_as_foreseen(
+  new_a: Readout,
+  new_b: Readout,
+  a: Readout,
+  b: Readout,
+  width: Position,
+) {
+  require every raw: Pixel { owns(new_a, raw) == would_own(a, width, raw) }
+  require every raw: Pixel { owns(new_b, raw) == would_own(b, width, raw) }
+  claim share_raw_pixel(new_a, new_b) == would_clash(a, b, width)
+}
+
+// Bins the camera, and then gives each strip that's left this many columns, from its lowest one up.
+pub fn bin_to_width(camera: Camera, factors: Binning, width: Position) -> Camera {
+  claim succeeds == (has_room(binning.bin(camera, factors).layout, width) catch _ { false })
+  claim if succeeds {
+    has_resized_strips(
+      result.layout,
+      binning.bin(camera, factors).layout,
+      camera.layout.readouts,
+      width,
+    )
+  }
+
+  // The width is only refused if the binning isn't, and for a true reason.
+  claim if fails WidthRefusal(reason) {
+    reason.is_true_of(binning.bin(camera, factors).layout, width) catch _ { false }
+  }
+
+  // No strip that's written has another width.
+  claim if succeeds {
+    every readout in result.layout.readouts {
+      if readout.strip is some(strip) { (strip.x.last - strip.x.first).abs() + 1 == width }
+    }
+  }
+
+  binned = binning.bin(camera, factors)
+  cameras.from_sound(resize_strips(binned.layout, camera.layout.readouts, width))
 }
 
 pub fn WidthRefusal.message(self) -> Text {
