@@ -38,7 +38,24 @@ Build it with `stet release -o out/sections`, and put out/ on your PATH.
 
 `crop` and `bin` write a layout that any command can read, from a file or as `-`. The exit code is 1 for a failed check or a refusal, and 2 for input that can't be read or output that's lost. [NOTES.md](NOTES.md) has the finer rules.
 
-Time doesn't depend on the number of pixels, but grows with the square of the number of readouts, whatever their shape and order: 3,000 take 0.02 s, and 100,000 up to a minute. A shared frame takes two to four times as long. A mosaic's chips count like readouts: 3,000 of each take under 0.1 s, and 100,000 of each up to a minute and a half. Each chip also looks through all the gaps, which only matters if thousands of overlapping readouts leave millions of them.
+Time doesn't depend on the number of pixels, but grows with the square of the number of readouts, whatever their shape and order: 3,000 take 0.02 s, and 100,000 up to a minute. A shared frame takes two to four times as long, and up to half as long again with `--strip-width`. A mosaic's chips count like readouts: 3,000 of each take under 0.1 s, and 100,000 of each up to a minute and a half. Each chip also looks through all the gaps, which only matters if thousands of overlapping readouts leave millions of them.
+
+## A set width for the strips
+
+`bin` shrinks a strip along with its data. If the controller clocks the same number of overscan pixels whatever the binning, give that number as `--strip-width`:
+
+    $ sections bin examples/camera.txt 2x2 --strip-width 32
+    picture [1:2048,1:4096]
+    binning 2x2
+    readout left DATASEC=[1:512,1:2048] BIASSEC=[513:544,1:2048] DETSEC=[1:1024,1:4096]
+    readout right DATASEC=[1:512,1:2048] BIASSEC=[513:544,1:2048] DETSEC=[2048:1025,1:4096]
+
+The width counts columns of the binned raw image. Each strip keeps its direction, its binned rows and its lowest binned column, and has that many columns from there up. With `1x1`, only the strips' width changes. A readout without a strip gets none, and a strip that the binning leaves nothing of is still dropped. The width isn't recorded, so a later `bin` needs the option again.
+
+It works for mosaics and shared frames too. But nothing moves to make room, so a width is refused if a strip would overlap its own data, as a prescan can, or another readout in a shared frame, or would pass the largest column:
+
+    $ sections bin examples/shared.txt 2x2 --strip-width 32
+    sections: that width would make the strip of left and the strip of right share raw [1041:1056,1:32]
 
 ## A mosaic
 
@@ -112,22 +129,24 @@ The proofs begin with the layout and the arguments as they were read, and end wi
 - `to-detector` answers exactly when the named readout has data at that pixel, and prints just the detector pixels that it holds: one pixel if there's no binning, and otherwise a section. `to-raw` answers for every pixel of the picture except a mosaic's dead space, with the name and the raw pixel that hold it.
 - Every pixel of data maps to the detector and back to itself. Without binning, `to-raw` can read the pixel that `to-detector` printed, and prints the name and the pixel that you began with.
 - No pixel of the picture maps to a calibration strip, and a strip's pixel never maps to the detector. In a shared frame, that goes for every readout's strip.
-- A binning is refused exactly when it would combine pixels from two readouts, or doesn't divide the picture evenly, or in a shared frame when a readout's data is off the first one's grid or a block would hold raw pixels of two readouts. In a mosaic, each chip's part of the picture has its own blocks, and it's those parts that have to divide evenly. The reason that it picks is true, and so are the readouts, the chip and any pixels that it names.
+- Without `--strip-width`, a binning is refused exactly when it would combine pixels from two readouts, or doesn't divide the picture evenly, or in a shared frame when a readout's data is off the first one's grid or a block would hold raw pixels of two readouts. In a mosaic, each chip's part of the picture has its own blocks, and it's those parts that have to divide evenly. The reason that it picks is true, and so are the readouts, the chip and any pixels that it names.
+- With `--strip-width`, every strip that's written has exactly that many columns. They begin at the lowest column that the binning alone gives it, and run as they did in the layout that was read, or forward if there was just one. All else is as without the option: each DATASEC and DETSEC, the strips' rows, and which readouts have a strip.
+- With `--strip-width`, a binning is refused exactly when it is without it, or a strip would pass the largest column, overlap its own data or share a raw pixel with another readout in a shared frame. The width is only blamed if the binning alone would pass. Then the reason that it picks is true, and so are the readouts that it names.
 - A crop is refused exactly when its window runs backward, leaves the picture or meets none of a mosaic's chips, or a raw pixel holds light from both inside and outside it. The reason that it picks is true.
 - A cropped or binned layout passes the check too, as a shared frame exactly if the old one was. It has the same chips and at least one readout, its data lands on the detector where it did before, and each range of more than one pixel keeps its direction. `crop` and `bin` print just that layout's strings.
 - A crop skips just the raw columns and rows that hold data and have none of it in the window, judged over the whole frame if it's shared. The others keep their order, with no space between them.
-- A cropped strip has every pixel of the old strip that's still read, and a binned strip has every block that's wholly inside the old one. Neither has any other pixel. The data lies in the new raw image where [NOTES.md](NOTES.md) says.
+- A cropped strip has every pixel of the old strip that's still read, and without `--strip-width` a binned strip has every block that's wholly inside the old one. Neither has any other pixel. The data lies in the new raw image where [NOTES.md](NOTES.md) says.
 - A command other than `check` prints nothing on standard output when it's refused.
 - A strip counts as lost exactly when its readout had one, is still read, and now has none.
-- A pixel, a section and a binning read back as they were written.
+- A pixel, a section, a binning and a width read back as they were written.
 - No number overflows, and no index is out of range.
 
 ## What's only tested
 
 - Reading the command line and a layout file: its lines, keywords, comments, padding and defaults, what's refused, and that a whole written layout reads back the same.
-- The wording of refusals, which one is given when several are true, that the uneven chip which is named is the first, printing the warning for a lost strip, and the exit codes.
+- The wording of refusals, which one is given when several are true, that the uneven chip which is named is the first, the section and the parts that a width's refusal names, printing the warning for a lost strip, and the exit codes.
 - What `check` prints, including which problems it lists and how gaps are divided. They're compared with a model that counts pixels. The `ok` line and its count of chips are only tried on examples.
 - How the time grows.
 - That a crop keeps the readouts in their order.
 
-Generated cameras, with a strip on any side of the data or with none, also go through series of crops and binnings, and are compared with a model that keeps every pixel. So do generated shared frames, with their data and strips scattered over the frame, and generated mosaics, with flipped chips and dead space of several widths.
+Generated cameras, with a strip on any side of the data or with none, also go through series of crops and binnings, and are compared with a model that keeps every pixel. So do generated shared frames, with their data and strips scattered over the frame, and generated mosaics, with flipped chips and dead space of several widths. For the cameras and the shared frames, some of the binnings set the strips' width.
