@@ -121,30 +121,62 @@ Then no raw pixel may belong to two readouts, and `crop` and `bin` work on the w
 
 ## What's proved
 
-The proofs begin with the layout and the arguments as they were read, and end with the text on standard output.
+The proofs begin with the layout and the arguments as they were read, and end with the answer or the new layout on standard output. They stop short in two places:
 
-- A layout passes the check exactly when each pixel of the picture is in one readout's place, no place leaves the picture, each readout's data is the size of its place after binning, no strip overlaps its own readout's data, and in a shared frame no raw pixel belongs to two readouts. In a mosaic, only the picture's pixels that are on a chip need a readout, no two chips may overlap, and each place has to lie within one chip. A layout that's been read has a readout, and no two of its readouts, or of its chips, share a name.
-- In a mosaic that passes the check, each pixel of the picture that's on a chip is in exactly one readout's place, and no other pixel is in any.
-- `to-chip` answers exactly when the pixel is on a chip, and `from-chip` exactly when the named chip has that pixel. Both count from the first number of each of the chip's ranges, and each undoes the other. Their answers and whether they refuse depend only on the chips, which no crop or binning changes.
-- `to-detector` answers exactly when the named readout has data at that pixel, and prints just the detector pixels that it holds: one pixel if there's no binning, and otherwise a section. `to-raw` answers for every pixel of the picture except a mosaic's dead space, with the name and the raw pixel that hold it.
-- Every pixel of data maps to the detector and back to itself. Without binning, `to-raw` can read the pixel that `to-detector` printed, and prints the name and the pixel that you began with.
+- They cover whether `check` passes, when a command is refused and, where it's said below, that the reason is true. What `check` prints, a refusal's message and the exit code are only tested.
+- It isn't proved that `bin` never crashes. It has three internal checks that would stop it if they failed, and it's only tested that they don't. The rules below hold whenever it doesn't crash.
+
+**The check**
+
+- A layout passes exactly when all of these hold:
+  - No place leaves the picture, and each pixel of the picture is in exactly one readout's place, apart from a mosaic's dead space, which is in none.
+  - Each readout's data is the size of its place after binning, and doesn't overlap its own strip.
+  - In a shared frame, no raw pixel belongs to two readouts.
+  - In a mosaic, no two chips overlap, and each place lies within one chip.
+- A layout that's been read has at least one readout. No two of its readouts share a name, and no two of its chips.
+
+**Mapping pixels**
+
+- `to-detector` answers exactly when the named readout has data at that pixel. It prints the detector pixel that the raw pixel holds, or the section of them in a binned layout.
+- `to-raw` answers exactly when the pixel is in the picture and not in dead space. It prints the readout and the raw pixel that hold it.
+- Every pixel of data maps to the detector and back to itself. Without binning, you can give `to-raw` just what `to-detector` printed.
 - No pixel of the picture maps to a calibration strip, and a strip's pixel never maps to the detector. In a shared frame, that goes for every readout's strip.
-- Without `--strip-width`, a binning is refused exactly when it would combine pixels from two readouts, or doesn't divide the picture evenly, or in a shared frame when a readout's data is off the first one's grid or a block would hold raw pixels of two readouts. In a mosaic, each chip's part of the picture has its own blocks, and it's those parts that have to divide evenly. The reason that it picks is true, and so are the readouts, the chip and any pixels that it names.
-- With `--strip-width`, every strip that's written has exactly that many columns. They begin at the lowest column that the binning alone gives it, and run as they did in the layout that was read, or forward if there was just one. All else is as without the option: each DATASEC and DETSEC, the strips' rows, and which readouts have a strip.
-- With `--strip-width`, a binning is refused exactly when it is without it, or a strip would pass the largest column, overlap its own data or share a raw pixel with another readout in a shared frame. The width is only blamed if the binning alone would pass. Then the reason that it picks is true, and so are the readouts that it names.
-- A crop is refused exactly when its window runs backward, leaves the picture or meets none of a mosaic's chips, or a raw pixel holds light from both inside and outside it. The reason that it picks is true.
-- A cropped or binned layout passes the check too, as a shared frame exactly if the old one was. It has the same chips and at least one readout, its data lands on the detector where it did before, and each range of more than one pixel keeps its direction. `crop` and `bin` print just that layout's strings.
-- A crop skips just the raw columns and rows that hold data and have none of it in the window, judged over the whole frame if it's shared. The others keep their order, with no space between them.
-- A cropped strip has every pixel of the old strip that's still read, and without `--strip-width` a binned strip has every block that's wholly inside the old one. Neither has any other pixel. The data lies in the new raw image where [NOTES.md](NOTES.md) says.
+- `to-chip` answers exactly when the pixel is on a chip, and `from-chip` exactly when the named chip has that pixel. Both count from the first number of each of the chip's ranges. Each undoes the other, and no crop or binning changes their answers.
+
+**New layouts**
+
+- `crop` and `bin` print just the new layout, and it passes the check too. It has the same chips, and it's a shared frame exactly if the old one was.
+- Its data lands on the detector where it did before, and each range of more than one pixel keeps its direction.
+- A readout is picked for the warning about a lost strip exactly when it had a strip, and is in the new layout without one.
+
+**Cropping**
+
+- A crop is refused exactly when its window runs backward, leaves the picture, meets none of a mosaic's chips or splits a binned pixel. The reason that's picked is true.
+- It skips just the raw columns and rows that hold data and have none of it in the window. A shared frame is judged as a whole. The other columns and rows close up, in order.
+- A cropped strip is just those pixels of the old strip that aren't skipped.
+
+**Binning**
+
+- Without `--strip-width`, a binning is refused exactly when one of these holds. The reason that's picked is true, and so are the readouts, the chip and the pair of pixels picked with it.
+  - It would combine pixels from two readouts.
+  - It doesn't divide the picture evenly, or in a mosaic, some chip's part of the picture.
+  - In a shared frame, a readout's data is off the first readout's grid, or a block would hold raw pixels of two readouts.
+- Raw blocks line up with the data, and are numbered from the first whole one. Without `--strip-width`, a binned strip is just those blocks that are wholly inside the old strip.
+- With `--strip-width`, every strip that's written has exactly that many columns, from the lowest one that the binning alone gives it. They run as they did in the layout that was read, or forward if there was just one.
+- The option changes nothing else in the new layout: no DATASEC or DETSEC, no strip's rows, and not which readouts have a strip.
+- The binning's own refusals come first. After them, a width is refused exactly when a strip would pass the largest column, overlap its own data or, in a shared frame, overlap another readout's data or strip. The reason and the readouts that are picked are true.
+
+**Every command**
+
 - A command other than `check` prints nothing on standard output when it's refused.
-- A strip counts as lost exactly when its readout had one, is still read, and now has none.
-- A pixel, a section, a binning and a width read back as they were written.
+- A pixel, a section, a binning or a width that's written without padding is read correctly.
 - No number overflows, and no index is out of range.
 
 ## What's only tested
 
 - Reading the command line and a layout file: its lines, keywords, comments, padding and defaults, what's refused, and that a whole written layout reads back the same.
-- The wording of refusals, which one is given when several are true, that the uneven chip which is named is the first, the section and the parts that a width's refusal names, printing the warning for a lost strip, and the exit codes.
+- The messages of refusals and warnings, including the names and numbers in them, and the exit codes.
+- Which refusal is given when several are true, apart from a binning's coming before a width's, and that the uneven chip which is named is the first.
 - What `check` prints, including which problems it lists and how gaps are divided. They're compared with a model that counts pixels. The `ok` line and its count of chips are only tried on examples.
 - How the time grows.
 - That a crop keeps the readouts in their order.
