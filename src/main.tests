@@ -599,6 +599,36 @@ test "a width is refused after the binning is, and if a strip has no room for it
   })
 }
 
+fn not_last(name: Str) -> CommandResult {
+  stops(1, "that width can't be given to readout {name}, because its strip doesn't come last")
+}
+
+test "a strip of overscan rows can't be given another width than its own" with scenarios {
+  with_tool(() => {
+    input = """
+      readout serial DATASEC=[1:100,1:100] BIASSEC=[101:120,1:100] DETSEC=[1:100,1:100]
+      readout amp2 DATASEC=[1:100,1:100] BIASSEC=[1:100,101:120] DETSEC=[200:101,1:100]
+      """
+    expect run_command("bin - 2x2 --strip-width 80", input: input) == not_last("amp2")
+    expect run_command("bin - 2x2 --strip-width 32", input: input) == not_last("amp2")
+    expect run_command("bin - 2x2 --strip-width 50", input: input) == prints("""
+      picture [1:200,1:100]
+      binning 2x2
+      readout serial DATASEC=[1:50,1:50] BIASSEC=[51:100,1:50] DETSEC=[1:100,1:100]
+      readout amp2 DATASEC=[1:50,1:50] BIASSEC=[1:50,51:60] DETSEC=[200:101,1:100]
+      """)
+  })
+}
+
+test "a strip can't be narrowed if that would leave a hole before what follows" with scenarios {
+  with_tool(() => {
+    expect run_command("bin shared 1x1 --strip-width 8") == not_last("left")
+
+    prescan = "readout amp1 DATASEC=[33:132,1:100] BIASSEC=[1:32,1:100] DETSEC=[1:100,1:100]"
+    expect run_command("bin - 1x1 --strip-width 8", input: prescan) == not_last("amp1")
+  })
+}
+
 test "a width that isn't a whole number from 1 up can't be read" with scenarios {
   width = each(" 0", " -1", " +1", " 1.5", " 2x2", " 0x10", " 9223372036854775808", "=", "")
   with_tool(() => {
