@@ -94,7 +94,6 @@ fn has_strip(image: RawImage) -> Bool {
 }
 
 fn is_lit(line: Line) -> Bool { not line.light.is_empty() }
-fn is_lit_strip(line: Line) -> Bool { is_lit(line) and line.is_strip }
 
 // Returns false if a line is only partly in the window.
 fn crop_lines(edit lines: List<Line>, low: Int, high: Int) -> Bool {
@@ -142,17 +141,18 @@ fn model_bin(images: [RawImage], x: Int, y: Int) -> List<RawImage>? {
   binned
 }
 
-// It's none if a pixel would be both strip and data.
+// It's none if a strip would change, and there's data in one of its columns or after them.
 fn model_bin_to_width(images: [RawImage], x: Int, y: Int, width: Int) -> List<RawImage>? {
   var binned = try model_bin(images, x, y)
   for i, was in images {
     edit image = binned[i]
     if not has_strip(image) { continue }
     low = image.columns.find_where(line => line.is_strip) else panic("it has a strip")
+    is_changed = image.columns.count(line => line.is_strip) != width
+    if is_changed and image.columns[low..].any(is_lit) { return none }
     image.columns.grow_to(low + width, Line {})
     for at in 0..image.columns.size { image.columns[at].is_strip = low <= at < low + width }
     if was.columns.count(line => line.is_strip) == 1 { image.chip.strip.across.is_backward = false }
-    if image.columns.any(is_lit_strip) and image.rows.any(is_lit_strip) { return none }
   }
 
   binned

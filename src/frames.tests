@@ -156,12 +156,24 @@ fn strip_columns(frame: Frame, owner: Str) -> Set<Int> {
   }))
 }
 
-// Takes every strip out, and lays it again from its lowest column. It's none if a pixel is taken.
+// Whether this pixel of a strip is beyond all of its owner's data, and ends its row for the others.
+fn is_last(frame: Frame, owner: Str, x: Int, y: Int) -> Bool {
+  frame.all((raw, cell) => if cell.owner == owner {
+    cell.light.is_empty() or raw.0 < x
+  } else {
+    raw.1 != y or raw.0 < x
+  })
+}
+
+// Takes every strip out, and lays it again from its lowest column. It's none if a pixel is taken,
+// or if that changes a strip which doesn't come last.
 fn model_width(frame: Frame, width: Int) -> Frame? {
   var resized = copy frame
   resized.retain((_, cell) => not cell.light.is_empty())
   for (x, y), cell in frame {
     if not cell.light.is_empty() or strip_columns(frame, cell.owner).any(at => at < x) { continue }
+    is_changed = strip_columns(frame, cell.owner).size != width
+    if is_changed and not is_last(frame, cell.owner, x, y) { return none }
     for column in x..x + width {
       if resized.has((column, y)) { return none }
       resized[(column, y)] = cell

@@ -69,6 +69,31 @@ spec fn has_room(binned: Layout, width: Position) -> Bool {
   }
 }
 
+// The strip is beyond all of its own data's columns, and no other readout follows it in its rows.
+spec fn comes_last(strip: Section, readout: Readout, binned: Layout) -> Bool {
+  strip.x.low() > readout.data_section.x.high()
+    and (not binned.is_frame_shared
+      or every other in binned.readouts { other == readout or not follows(other, strip) })
+}
+
+spec fn follows(other: Readout, strip: Section) -> Bool {
+  opaque
+  any raw: Pixel {
+    owns(other, raw) and strip.y.has(raw.y) and raw.x > strip.x.high()
+  }
+}
+
+spec fn may_have_width(readout: Readout, binned: Layout, width: Position) -> Bool {
+  if readout.strip is some(strip) {
+    strip.x.size() == width or comes_last(strip, readout, binned)
+  }
+}
+
+spec fn takes_width(binned: Layout, width: Position) -> Bool {
+  has_room(binned, width)
+    and every readout in binned.readouts { may_have_width(readout, binned, width) }
+}
+
 spec fn WidthRefusal.is_true_of(self, binned: Layout, width: Position) -> Bool {
   match self {
     :past_last_column(name) => any readout in binned.readouts {
@@ -194,7 +219,7 @@ proof fn clash_as_foreseen(
 
 // Bins the camera, and then gives each strip that's left this many columns, from its lowest one up.
 pub fn bin_to_width(camera: Camera, factors: Binning, width: Position) -> Camera {
-  claim succeeds == (has_room(binning.bin(camera, factors).layout, width) catch _ { false })
+  claim succeeds == (takes_width(binning.bin(camera, factors).layout, width) catch _ { false })
   claim if succeeds {
     has_resized_strips(
       result.layout,
@@ -213,6 +238,25 @@ pub fn bin_to_width(camera: Camera, factors: Binning, width: Position) -> Camera
   claim if succeeds {
     every readout in result.layout.readouts {
       if readout.strip is some(strip) { (strip.x.last - strip.x.first).abs() + 1 == width }
+    }
+  }
+
+  // No pixel is misplaced. A strip only gains or loses pixels beyond its own data, and in a shared
+  // frame only where the row has nothing further on that a controller would have moved.
+  claim if succeeds {
+    before = binning.bin(camera, factors).layout.readouts
+    every i in 0..before.size {
+      every raw: Pixel, further: Pixel {
+        if result.layout.readouts[i].is_on_strip(raw) != before[i].is_on_strip(raw)
+            and further.x >= raw.x {
+          not before[i].data_section.has(further) and every j in 0..before.size {
+            not (camera.layout.is_frame_shared
+              and j != i
+              and further.y == raw.y
+              and owns(before[j], further))
+          }
+        }
+      }
     }
   }
 
