@@ -1,7 +1,7 @@
 # Notes
 
 ## Open questions
-- Should `--strip-width` make room for a strip that has none? A strip keeps its lowest column and no data moves, so a widened prescan can run into its own data, and in a shared frame a strip can run into another readout's data or strip, as in `bin examples/shared.txt 2x2 --strip-width 32`. That would break rules 1, 3 and 5, so it's refused. To describe such a controller, what follows the strip would have to move along.
+None.
 
 ## Rules that must always hold
 1. A camera passes the check exactly when its pieces form one picture: every pixel of the picture comes from one readout, and none from two. In a mosaic that goes for the pixels that are on a chip, and no pixel of the dead space comes from any readout. No two chips overlap, and each readout lies within one. In a shared frame, no raw pixel may belong to two readouts either, as data or as strip.
@@ -11,6 +11,7 @@
 5. Cropping or binning never moves or mirrors the sky: the new strings form one picture, with each pixel where it was on the detector. Those for a shared frame pass the check as a shared frame, and those for a mosaic as a mosaic of the same chips.
 6. `to-chip` and `from-chip` undo each other, and no crop or binning changes their answers.
 7. With `--strip-width`, every strip that's written has exactly that many columns. The option changes no DATASEC or DETSEC, and without it `bin` sets no strip's width.
+8. A width never changes the number of columns of a strip that doesn't come last, and nothing ever moves to make room for one.
 
 ## Other rules
 - Every command but `check` refuses a layout that fails the check.
@@ -42,5 +43,5 @@
 - If a crop or a binning leaves nothing of a strip, the readout is written without BIASSEC, with a warning on standard error. `--strip-width` doesn't bring it back.
 - With `--strip-width`, a strip's columns run the way that they did in the layout that was read, even if the binning alone would leave just one. A strip that was one column wide there runs forward.
 - A width is written like one of a pixel's numbers: digits with no sign, which may be padded, from 1 to 9223372036854775807. That's also the largest column.
-- A width is only judged once the binning has passed its own refusals. It's refused for the first readout whose strip would pass the largest column or overlap its own data, and for the column if both are true. After that, in a shared frame, it's refused for the first clash that `check` would list.
-- Only the new layout's sections are in a strip's way. It may take in raw pixels that belong to no readout there, even those of a strip that the binning dropped.
+- A width is only judged once the binning has passed its own refusals. It's refused for the first readout whose strip would pass the largest column or overlap its own data, and for the column if both are true. After that, in a shared frame, it's refused for the first clash that `check` would list. Last, it's refused for the first readout whose strip would change and doesn't come last.
+- Only the new layout's sections are in a strip's way, or keep it from coming last. It may take in raw pixels that belong to no readout there, even those of a strip that the binning dropped.

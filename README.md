@@ -52,10 +52,19 @@ Time doesn't depend on the number of pixels, but grows with the square of the nu
 
 The width counts columns of the binned raw image. Each strip keeps its direction, its binned rows and its lowest binned column, and has that many columns from there up. With `1x1`, only the strips' width changes. A readout without a strip gets none, and a strip that the binning leaves nothing of is still dropped. The width isn't recorded, so a later `bin` needs the option again.
 
-It works for mosaics and shared frames too. But nothing moves to make room, so a width is refused if a strip would overlap its own data, as a prescan can, or another readout in a shared frame, or would pass the largest column:
+It works for mosaics and shared frames too. But a layout can't say what a controller moves, so nothing ever moves to make room or to close a hole. A width may only change a strip's number of columns if the strip **comes last** in the layout that the binning alone gives:
 
+- All of its columns are higher than all of its own data's. So a prescan doesn't come last, and nor does a strip of overscan rows.
+- In a shared frame, no other readout has data or strip at a higher column in any of its rows.
+
+Otherwise the width is refused, and the message names the first such readout. A strip that already has that many columns is no reason to refuse, wherever it lies, and neither is one that the binning drops. If a strip would pass the largest column, or overlap its own data or another readout in a shared frame, that reason is given first:
+
+    $ sections bin examples/shared.txt 1x1 --strip-width 8
+    sections: that width can't be given to readout left, because its strip doesn't come last
     $ sections bin examples/shared.txt 2x2 --strip-width 32
     sections: that width would make the strip of left and the strip of right share raw [1041:1056,1:32]
+
+**The limit.** A cropped layout no longer knows the strips of the readouts that were left out, so they don't count. After a crop of a shared frame, a strip may come last although the controller still writes one of those after it.
 
 ## A mosaic
 
@@ -164,7 +173,8 @@ The proofs begin with the layout and the arguments as they were read, and end wi
 - Raw blocks line up with the data, and are numbered from the first whole one. Without `--strip-width`, a binned strip is just those blocks that are wholly inside the old strip.
 - With `--strip-width`, every strip that's written has exactly that many columns, from the lowest one that the binning alone gives it. They run as they did in the layout that was read, or forward if there was just one.
 - The option changes nothing else in the new layout: no DATASEC or DETSEC, no strip's rows, and not which readouts have a strip.
-- The binning's own refusals come first. After them, a width is refused exactly when a strip would pass the largest column, overlap its own data or, in a shared frame, overlap another readout's data or strip. The reason and the readouts that are picked are true.
+- The binning's own refusals come first. After them, a width is refused exactly when a strip would pass the largest column, overlap its own data or, in a shared frame, overlap another readout's data or strip, or when it would change the number of columns of a strip that doesn't come last. The reason and the readouts that are picked are true. That last reason is only picked if no other holds, and with the first such readout.
+- A width never adds a pixel to a strip, or takes one from it, unless that pixel is beyond all of its own data's columns. In a shared frame, no other readout of that layout has a pixel further along its row.
 
 **Every command**
 
@@ -176,7 +186,7 @@ The proofs begin with the layout and the arguments as they were read, and end wi
 
 - Reading the command line and a layout file: its lines, keywords, comments, padding and defaults, what's refused, and that a whole written layout reads back the same.
 - The messages of refusals and warnings, including the names and numbers in them, and the exit codes.
-- Which refusal is given when several are true, apart from a binning's coming before a width's, and that the uneven chip which is named is the first.
+- Which refusal is given when several are true, apart from a binning's coming before a width's and "doesn't come last" after all others, and that the uneven chip which is named is the first.
 - What `check` prints, including which problems it lists and how gaps are divided. They're compared with a model that counts pixels. The `ok` line and its count of chips are only tried on examples.
 - How the time grows.
 - That a crop keeps the readouts in their order.

@@ -575,6 +575,24 @@ test "--strip-width works for a shared frame" with scenarios {
   })
 }
 
+test "in a shared frame, a strip comes last even if other rows are longer" with scenarios {
+  with_tool(() => {
+    input = """
+      frame shared
+      # a comment may hold a no-break\u{a0}space
+      readout süd DATASEC=[1:100,1:20] BIASSEC=[101:120,1:20] DETSEC=[1:100,1:20]
+      readout 北 DATASEC=[31:130,21:40] BIASSEC=[150:131,21:40] DETSEC=[1:100,21:40]
+      """
+    expect run_command("bin - 2x2 --strip-width 4", input: input) == prints("""
+      picture [1:100,1:40]
+      binning 2x2
+      frame shared
+      readout süd DATASEC=[1:50,1:10] BIASSEC=[51:54,1:10] DETSEC=[1:100,1:20]
+      readout 北 DATASEC=[16:65,11:20] BIASSEC=[69:66,11:20] DETSEC=[1:100,21:40]
+      """)
+  })
+}
+
 test "a width is refused after the binning is, and if a strip has no room for it" with scenarios {
   with_tool(() => {
     expect run_command("bin - 3x1 --strip-width 32", input: two_halves) == stops(

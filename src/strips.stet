@@ -31,6 +31,7 @@ pub type WidthRefusal =
   | past_last_column(name: Text)
   | on_data(name: Text, at: Section)
   | clash(Clash)
+  | not_last(name: Text)
 
 // The binned readout's strip would have this raw pixel if it were given the width.
 spec fn would_take(binned: Readout, width: Position, raw: Pixel) -> Bool {
@@ -107,6 +108,11 @@ spec fn WidthRefusal.is_true_of(self, binned: Layout, width: Position) -> Bool {
         (a, b) = (binned.readouts[earlier], binned.readouts[later])
         a.name == clash.earlier and b.name == clash.later and would_clash(a, b, width)
       }
+    }
+    :not_last(name) => has_room(binned, width) and any first in 0..binned.readouts.size {
+      binned.readouts[first].name == name
+        and not may_have_width(binned.readouts[first], binned, width)
+        and every earlier in 0..first { may_have_width(binned.readouts[earlier], binned, width) }
     }
   }
 }
@@ -217,6 +223,42 @@ proof fn clash_as_foreseen(
   claim share_raw_pixel(new_a, new_b) == would_clash(a, b, width)
 }
 
+// Whether the section has a pixel in one of the strip's rows, at a higher column.
+fn reaches_past(section: Section, strip: Section) -> Bool {
+  claim result == any raw: Pixel {
+    section.has(raw) and strip.y.has(raw.y) and raw.x > strip.x.high()
+  }
+
+  // If any pixel will do, this one will.
+  spec corner = Pixel { x: section.x.high(), y: max(section.y.low(), strip.y.low()) }
+  prove section.y.meets(strip.y) == (section.has(corner) and strip.y.has(corner.y))
+  section.x.high() > strip.x.high() and section.y.meets(strip.y)
+}
+
+fn is_followed_by(strip: Section, other: Readout) -> Bool {
+  claim result == follows(other, strip)
+
+  reaches_past(other.data_section, strip)
+    or (other.strip is some(theirs) and reaches_past(theirs, strip))
+}
+
+// A layout can't say what a controller moves along with a strip's end, so nothing may follow a
+// strip that's changed.
+fn check_changed_strips_come_last(binned: Layout, width: Position) {
+  proved require has_room(binned, width)
+  claim succeeds == takes_width(binned, width)
+  claim if fails WidthRefusal(reason) { reason.is_true_of(binned, width) }
+
+  for readout in binned.readouts {
+    strip = readout.strip else continue
+    if strip.x.size() == width { continue }
+    if strip.x.low() <= readout.data_section.x.high()
+        or (binned.is_frame_shared and binned.readouts.any(other => is_followed_by(strip, other))) {
+      fail WidthRefusal.not_last(readout.name)
+    }
+  }
+}
+
 // Bins the camera, and then gives each strip that's left this many columns, from its lowest one up.
 pub fn bin_to_width(camera: Camera, factors: Binning, width: Position) -> Camera {
   claim succeeds == (takes_width(binning.bin(camera, factors).layout, width) catch _ { false })
@@ -261,7 +303,9 @@ pub fn bin_to_width(camera: Camera, factors: Binning, width: Position) -> Camera
   }
 
   binned = binning.bin(camera, factors)
-  cameras.from_sound(resize_strips(binned.layout, camera.layout.readouts, width))
+  resized = resize_strips(binned.layout, camera.layout.readouts, width)
+  check_changed_strips_come_last(binned.layout, width)
+  cameras.from_sound(resized)
 }
 
 pub fn WidthRefusal.message(self) -> Text {
@@ -272,5 +316,7 @@ pub fn WidthRefusal.message(self) -> Text {
     :clash(Clash { earlier, earlier_part, later, later_part, at }) =>
       "that width would make the {earlier_part.word} of {earlier} "
         + "and the {later_part.word} of {later} share raw {at}"
+    :not_last(name) =>
+      "that width can't be given to readout {name}, because its strip doesn't come last"
   }
 }
