@@ -204,6 +204,21 @@ test "a comment doesn't hide the readouts after a bare CR" with scenarios {
   })
 }
 
+test "a name with a character that can't be seen can't be read" with scenarios {
+  with_tool(() => {
+    twins = """
+      readout left DATASEC=[1:10,1:10] DETSEC=[1:10,1:10]
+      readout left\u{a0} DATASEC=[1:10,1:10] DETSEC=[11:20,1:10]
+      """
+    expect run_command("check -", input: twins)
+      == stops(2, "line 2: a readout's name can't have the invisible character U+00A0")
+
+    chip = "chip we\u{200b}st [1:10,1:10]\nreadout a DATASEC=[1:10,1:10] DETSEC=[1:10,1:10]"
+    expect run_command("to-chip - 1,1", input: chip)
+      == stops(2, "line 1: a chip's name can't have the invisible character U+200B")
+  })
+}
+
 test "check lists a shared frame's clashes last, and the other commands refuse it" with scenarios {
   with_tool(() => {
     input = """
