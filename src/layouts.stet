@@ -1,5 +1,6 @@
 // A camera as its builder describes it, before anything is checked, and the text form of that.
 
+import unicode
 import ./axes { Axis }
 import ./sections { Pixel, Position, Section, Span, parse_pair, parse_section, spelled_pair }
 
@@ -293,8 +294,19 @@ fn extent(readouts: [Readout], chips: [Chip]) -> Section? {
   Section { x: Span { first: 1, last: width }, y: Span { first: 1, last: height } }
 }
 
+spec fn can_be_seen(name: Str) -> Bool {
+  every c in name.char_list() { not c.is_space() and not unicode.is_default_ignorable(c) }
+}
+
 pub fn parse(text: Str) -> Layout {
   claim if succeeds { result.is_well_formed() }
+  claim if succeeds {
+    every readout in result.readouts { can_be_seen(readout.name) }
+  }
+
+  claim if succeeds {
+    every chip in result.chips { can_be_seen(chip.name) }
+  }
 
   var draft = Draft {}
   for index, line in text.trim_prefix("\u{feff}").lines() {

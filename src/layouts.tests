@@ -123,6 +123,59 @@ test "any name that's accepted is one plain word, and reads back" (given: Text) 
   expect parse(layout.written()) == layout
 }
 
+// White_Space and Default_Ignorable_Code_Point above U+009F, as Unicode's own lists give them.
+const invisible: List<(u32, u32)> = [
+  (0xa0, 0xa0),
+  (0xad, 0xad),
+  (0x34f, 0x34f),
+  (0x61c, 0x61c),
+  (0x115f, 0x1160),
+  (0x1680, 0x1680),
+  (0x17b4, 0x17b5),
+  (0x180b, 0x180f),
+  (0x2000, 0x200f),
+  (0x2028, 0x202f),
+  (0x205f, 0x206f),
+  (0x3000, 0x3000),
+  (0x3164, 0x3164),
+  (0xfe00, 0xfe0f),
+  (0xfeff, 0xfeff),
+  (0xffa0, 0xffa0),
+  (0xfff0, 0xfff8),
+  (0x1bca0, 0x1bca3),
+  (0x1d173, 0x1d17a),
+  (0xe0000, 0xe0fff),
+]
+
+fn expect_read_only_if_visible(c: Char, kind: Str, name: Str) {
+  fields = if kind == "chip" { "[1:2,1:2]" } else { "DATASEC=[1:2,1:2] DETSEC=[3:4,1:2]" }
+  answer = complaint("{one}\n{kind} {name} {fields}")
+  if c is '\u{2028}' | '\u{2029}' {
+    expect answer == "2: a line has to end with LF or CR LF, and no other line break"
+  } else if c.is_unsafe_to_print() {
+    expect answer == "2: a {kind}'s name can't have control characters"
+  } else if invisible.any(((low, high)) => low <= u32(c) <= high) {
+    code = Int(c).hex(4).upper_ascii()
+    expect answer == "2: a {kind}'s name can't have the invisible character U+{code}"
+  } else {
+    expect answer == "accepted"
+  }
+}
+
+test "every invisible character is refused in a name, and those next to them are read" {
+  kind = each("readout", "chip")
+  for (low, high) in invisible {
+    for code in max(low - 1, 0xa0)..=high + 1 {
+      expect_read_only_if_visible(Char(code), kind, "b{Char(code)}c")
+    }
+  }
+}
+
+test "any character beyond ASCII is read in a name exactly if it can be seen" (c: Char) {
+  if c < '\u{a0}' { return }  // The tests above have those.
+  expect_read_only_if_visible(c, each("readout", "chip"), each("{c}", "{c}b", "é{c}"))
+}
+
 test "no text makes the reader panic" (start: Text, end: Text) {
   _ = complaint(each(start, "readout {start}", "{one} {start}={end}", "{one} BIASSEC={end}"))
   _ = complaint("chip {start} {end}")
