@@ -12,6 +12,7 @@ None.
 6. `to-chip` and `from-chip` undo each other, and no crop or binning changes their answers.
 7. With `--strip-width`, every strip that's written has exactly that many columns. The option changes no DATASEC or DETSEC, and without it `bin` sets no strip's width.
 8. A width never changes the number of columns of a strip that doesn't come last, and nothing ever moves to make room for one.
+9. No name that's read holds white space or a default ignorable character.
 
 ## Other rules
 - Every command but `check` refuses a layout that fails the check.
@@ -21,6 +22,7 @@ None.
 - `frame shared` may be on any line. A second `frame` line, or one with anything else or nothing after that word, can't be read. `crop` and `bin` write it just after `binning`, even if one readout is left.
 - A layout's lines end with LF or CR LF. Any other line break inside a line, such as a bare CR, is refused, even in a comment.
 - A readout's or a chip's name is one word with no `=`, `#` or control character. No two readouts have the same name, and no two chips, but a chip may have a readout's. On the command line, a name that looks like an option needs `--` before it.
+- A name with an invisible character is only reported if the layout can otherwise be read, and before it's checked. The message gives the first such line, and that name's first such character. A line break, a control character or a mark that changes the text's direction has its own message, with no code.
 - If both DATASEC and DETSEC run backward along an axis, the flips cancel. New strings keep each range's direction, though a range of one pixel has none.
 - Gaps are listed by their lowest row, and then from left to right. A gap that isn't a rectangle is cut between rows, and listed as several.
 - A mosaic's gaps are listed chip by chip, in the chips' order, and each names its chip. A readout covers its place even if that isn't within one chip, and a gap where two chips overlap is listed for both.

@@ -18,6 +18,8 @@ Build it with `stet release -o out/sections`, and put out/ on your PATH.
 - `frame shared` says that every `DATASEC` and `BIASSEC` is in the same raw image. See [One raw frame](#one-raw-frame).
 - `chip east [461:262,100:1]` places one of several chips, which may have dead space between them. See [A mosaic](#a-mosaic).
 
+A readout's or a chip's name is one word, in any script. A layout can't be read if a name has a character that Unicode calls white space or default ignorable, such as a no-break space, a zero-width joiner or a Hangul filler. The message gives the line and the character's code, as in `U+00A0`. Comments may have them, and the file may begin with a byte order mark. **The limit** is that letters which only look alike, such as a Latin `a` and a Cyrillic `а`, still make different names.
+
 ## Commands
 
     $ sections check examples/camera.txt
@@ -142,7 +144,7 @@ The proofs begin with the layout and the arguments as they were read, and end wi
   - Each readout's data is the size of its place after binning, and doesn't overlap its own strip.
   - In a shared frame, no raw pixel belongs to two readouts.
   - In a mosaic, no two chips overlap, and each place lies within one chip.
-- A layout that's been read has at least one readout. No two of its readouts share a name, and no two of its chips.
+- A layout that's been read has at least one readout. No two of its readouts share a name, and no two of its chips. No name has a character that Stet's Unicode tables call white space or default ignorable.
 
 **Mapping pixels**
 

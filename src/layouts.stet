@@ -231,6 +231,18 @@ fn read_readout(text: Str) -> Readout {
   }
 }
 
+spec fn can_be_seen(name: Str) -> Bool {
+  every c in name.char_list() { not c.is_space() and not unicode.is_default_ignorable(c) }
+}
+
+fn invisible_in_name(name: Str, kind: Str, line: Int) -> Malformed? {
+  claim (result is none) == can_be_seen(name)
+
+  found = try name.char_list().first_where(c => c.is_space() or unicode.is_default_ignorable(c))
+  code = Int(found).hex(4).upper_ascii()
+  Malformed { line, message: "a {kind}'s name can't have the invisible character U+{code}" }
+}
+
 // What the lines so far have said.
 type Draft {
   picture: Section? = none,
@@ -238,16 +250,23 @@ type Draft {
   is_frame_shared: Bool = false,
   chips: Map<Text, Chip> = Map(),
   readouts: Map<Text, Readout> = Map(),
+  invisible: Malformed? = none,  // the first such name, which is only reported if nothing else is
 }
   claim every name, chip in @chips { chip.name == name }
   claim every name, readout in @readouts { readout.name == name }
+  claim if @invisible is none {
+    every name, _ in @chips { can_be_seen(name) }
+  }
+  claim if @invisible is none {
+    every name, _ in @readouts { can_be_seen(name) }
+  }
 
 // An editor may begin a new line at any of these, where a comment here would run on.
 fn is_other_line_break(c: Char) -> Bool {
   c is '\r' | '\u{b}' | '\u{c}' | '\u{85}' | '\u{2028}' | '\u{2029}'
 }
 
-fn Draft.add_line(edit self, line: Str) {
+fn Draft.add_line(edit self, line: Str, number: Int) {
   if line.trim().char_list().any(is_other_line_break) {
     fail mistake("a line has to end with LF or CR LF, and no other line break")
   }
@@ -271,11 +290,16 @@ fn Draft.add_line(edit self, line: Str) {
     "chip" => {
       chip = read_chip(rest)
       if @chips.has(chip.name) { fail mistake("two chips are named {chip.name}") }
+      if @invisible is none { @invisible = invisible_in_name(chip.name, "chip", number) }
       @chips[chip.name] = chip
     }
     "readout" => {
       readout = read_readout(rest)
       if @readouts.has(readout.name) { fail mistake("two readouts are named {readout.name}") }
+      if @invisible is none {
+        @invisible = invisible_in_name(readout.name, "readout", number)
+      }
+
       @readouts[readout.name] = readout
     }
     else => fail mistake(
@@ -294,10 +318,6 @@ fn extent(readouts: [Readout], chips: [Chip]) -> Section? {
   Section { x: Span { first: 1, last: width }, y: Span { first: 1, last: height } }
 }
 
-spec fn can_be_seen(name: Str) -> Bool {
-  every c in name.char_list() { not c.is_space() and not unicode.is_default_ignorable(c) }
-}
-
 pub fn parse(text: Str) -> Layout {
   claim if succeeds { result.is_well_formed() }
   claim if succeeds {
@@ -310,13 +330,15 @@ pub fn parse(text: Str) -> Layout {
 
   var draft = Draft {}
   for index, line in text.trim_prefix("\u{feff}").lines() {
-    draft.add_line(line) catch e { fail Malformed { line: index + 1, message: e.message } }
+    number = index + 1
+    draft.add_line(line, number) catch e { fail Malformed { line: number, message: e.message } }
   }
 
   readouts = draft.readouts.values()
   chips = draft.chips.values()
   whole = extent(readouts, chips)
     else fail Malformed { line: none, message: "there are no readouts" }
+  if draft.invisible is some(refusal) { fail refusal }
   Layout {
     picture: draft.picture else whole,
     binning: draft.binning else unbinned,

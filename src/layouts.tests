@@ -176,6 +176,24 @@ test "any character beyond ASCII is read in a name exactly if it can be seen" (c
   expect_read_only_if_visible(c, each("readout", "chip"), each("{c}", "{c}b", "é{c}"))
 }
 
+test "the first invisible character is reported, and only if there's no other mistake" {
+  chip = "chip a\u{e0001}\u{a0} [1:2,1:2]"
+  readout = one.replace(" a ", " a\u{a0} ")
+  expect complaint("\n{chip}\n{readout}")
+    == "2: a chip's name can't have the invisible character U+E0001"
+  expect complaint("{readout}\n{chip}\n{one}")
+    == "1: a readout's name can't have the invisible character U+00A0"
+
+  expect complaint(chip) == "0: there are no readouts"
+  expect complaint("{readout} more") == "1: expected KEYWORD=[x1:x2,y1:y2]"
+  expect complaint("{readout}\nbinning 2") == "2: binning needs two factors, such as 2x2"
+  expect complaint("{readout}\n{readout}") == "2: two readouts are named a\u{a0}"
+}
+
+test "a comment may have invisible characters" {
+  expect complaint("\u{feff}{one}#\u{a0}\u{200b}\n# readout a\u{feff}") == "accepted"
+}
+
 test "no text makes the reader panic" (start: Text, end: Text) {
   _ = complaint(each(start, "readout {start}", "{one} {start}={end}", "{one} BIASSEC={end}"))
   _ = complaint("chip {start} {end}")
