@@ -38,7 +38,7 @@ A readout's or a chip's name is one word, in any script. A layout can't be read 
     $ sections bin examples/camera.txt 3x3
     sections: that binning would combine pixel 1024,1 of readout left with pixel 1025,1 of readout right
 
-`crop` and `bin` write a layout that any command can read, from a file or as `-`. The exit code is 1 for a failed check or a refusal, and 2 for input that can't be read or output that's lost. [NOTES.md](NOTES.md) has the finer rules.
+`crop` and `bin` write a layout that any command can read, from a file or as `-`. The exit code is 1 for a failed check or a refusal, and 2 for input that can't be read or standard output that's lost, even if that's the help. A warning that can't be written leaves the exit code alone. A pipe that's closed early, as by `head`, ends the command quietly with SIGPIPE. [NOTES.md](NOTES.md) has the finer rules.
 
 Time doesn't depend on the number of pixels, but grows with the square of the number of readouts, whatever their shape and order: 3,000 take 0.02 s, and 100,000 up to a minute. A shared frame takes two to four times as long, and up to half as long again with `--strip-width`. A mosaic's chips count like readouts: 3,000 of each take under 0.1 s, and 100,000 of each up to a minute and a half. Each chip also looks through all the gaps, which only matters if thousands of overlapping readouts leave millions of them.
 

@@ -169,9 +169,19 @@ fn complain(code: u8, message: Str) -> u8 {
   io.report(code, "sections: {system.unquoted_line(message)}")
 }
 
+// The help is printed here, since std/cli would exit with 101 if it were lost.
+fn run_command_line() -> u8 {
+  command = cli.read<Command>("sections", prints_help: false) catch e {
+    if e.reason is not :help { return cli.report(e) }
+    print(e.help.map(line => "{line}").join("\n"))
+    return 0
+  }
+
+  run(command)
+}
+
 fn main() -> u8 {
-  command = cli.read<Command>("sections") catch e { return cli.report(e) }
-  run(command) catch e {
+  run_command_line() catch e {
     match e {
       io.Error(cause) => complain(2, cause.unquoted())
       Malformed(bad) =>
