@@ -40,7 +40,18 @@ A readout's or a chip's name is one word, in any script. A layout can't be read 
 
 `crop` and `bin` write a layout that any command can read, from a file or as `-`. The exit code is 1 for a failed check or a refusal, and 2 for input that can't be read or standard output that's lost, even if that's the help. A warning that can't be written leaves the exit code alone. A pipe that's closed early, as by `head`, ends the command quietly with SIGPIPE. [NOTES.md](NOTES.md) has the finer rules.
 
-Time doesn't depend on the number of pixels, but grows with the square of the number of readouts, whatever their shape and order: 3,000 take 0.02 s, and 100,000 up to a minute. A shared frame takes two to four times as long, and up to half as long again with `--strip-width`. A mosaic's chips count like readouts: 3,000 of each take under 0.1 s, and 100,000 of each up to a minute and a half. Each chip also looks through all the gaps, which only matters if thousands of overlapping readouts leave millions of them.
+Time doesn't depend on the number of pixels. It grows with about the square of the number of readouts and chips, or a little faster, and depends a lot on their shape. [slow/times.sh](slow/times.sh) measured these on a shared Xeon server. Each is the slower of two runs, which differed by up to a factor of two, and other shapes may take longer.
+
+| Shape | Command | 3,000 readouts | 10,000 | 30,000 |
+|-|-|-:|-:|-:|
+| A grid, 100 readouts wide | `check` | 0.02 s | 0.12 s | 1.7 s |
+| That grid, with a chip for each readout | `check` | 0.04 s | 0.23 s | 3.3 s |
+| That grid in a shared frame, with each readout in rows of its own | `check` | 0.05 s | 0.52 s | 5.5 s |
+| The same | `bin 2x2` | 0.08 s | 0.68 s | 9 s |
+| The same | `bin 2x2 --strip-width 32` | 0.11 s | 1.5 s | 16 s |
+| A staggered mosaic: tall chips of one column and one readout, each a row above the last | `check` | 0.38 s | 2.9 s | 40 s |
+
+A broken mosaic can be much slower, since each chip looks through all the gaps. A lattice of 3,000 crossed readouts and chips, which leaves two million gaps, took 32 s to check.
 
 ## A set width for the strips
 
@@ -187,10 +198,10 @@ The proofs begin with the layout and the arguments as they were read, and end wi
 ## What's only tested
 
 - Reading the command line and a layout file: its lines, keywords, comments, padding and defaults, what's refused, and that a whole written layout reads back the same.
-- The messages of refusals and warnings, including the names and numbers in them, and the exit codes.
+- The messages of refusals and warnings, including the names and numbers in them, and the exit codes, also when the output or the help is lost.
 - Which refusal is given when several are true, apart from a binning's coming before a width's and "doesn't come last" after all others, and that the uneven chip which is named is the first.
 - What `check` prints, including which problems it lists and how gaps are divided. They're compared with a model that counts pixels. The `ok` line and its count of chips are only tried on examples.
-- How the time grows.
+- How the time grows. The figures above are only measured.
 - That a crop keeps the readouts in their order.
 
 Generated cameras, with a strip on any side of the data or with none, also go through series of crops and binnings, and are compared with a model that keeps every pixel. So do generated shared frames, with their data and strips scattered over the frame, and generated mosaics, with flipped chips and dead space of several widths. For the cameras and the shared frames, some of the binnings set the strips' width.
