@@ -1,15 +1,16 @@
+// Runs the whole program on a simulated machine. Each command's own tests are in commands/.
 import server/scenarios { CommandResult, run_command }
 
-const camera: [u8] = embed "../examples/camera.txt"
+pub const camera: [u8] = embed "../examples/camera.txt"
 const shared_frame: [u8] = embed "../examples/shared.txt"
-const mosaic: [u8] = embed "../examples/mosaic.txt"
+pub const mosaic: [u8] = embed "../examples/mosaic.txt"
 
 const broken = """
   readout a DATASEC=[1:4,1:4] BIASSEC=[4:6,1:4] DETSEC=[1:4,1:4]
   readout b DATASEC=[1:4,1:4] BIASSEC=[5:6,1:4] DETSEC=[9:6,1:4]
   """
 
-const quadrants = """
+pub const quadrants = """
   frame shared
   readout ll DATASEC=[1:100,1:100] BIASSEC=[101:110,1:100] DETSEC=[1:100,1:100]
   readout lr DATASEC=[220:121,1:100] BIASSEC=[111:120,1:100] DETSEC=[200:101,1:100]
@@ -17,7 +18,8 @@ const quadrants = """
   readout ur DATASEC=[220:121,200:101] BIASSEC=[111:120,101:200] DETSEC=[200:101,200:101]
   """
 
-fn with_tool(scene: fn()) {
+// The machine has the files camera, shared, mosaic and broken.
+pub fn with_tool(scene: fn()) {
   files: [(Str, [u8])] = [
     ("camera", camera),
     ("shared", shared_frame),
@@ -27,31 +29,10 @@ fn with_tool(scene: fn()) {
   scenarios.run(main, autostart: false, files: files, scene)
 }
 
-fn prints(lines: Str) -> CommandResult { CommandResult { stdout: "{lines}\n" } }
+pub fn prints(lines: Str) -> CommandResult { CommandResult { stdout: "{lines}\n" } }
 
-fn stops(exit_code: u8, message: Str) -> CommandResult {
+pub fn stops(exit_code: u8, message: Str) -> CommandResult {
   CommandResult { exit_code, stderr: "sections: {message}\n" }
-}
-
-test "check passes a sound camera, and lists a broken one's problems" with scenarios {
-  with_tool(() => {
-    passed = prints("ok: one picture of [1:2048,1:4096] from 2 readouts, binned 1x1")
-    expect run_command("check camera") == passed
-    expect run_command("check -", input: camera) == passed
-    expect run_command("check broken") == CommandResult {
-      exit_code: 1,
-      stdout: "strip: readout a has both strip and data at raw [4:4,1:4]\n"
-        + "gap: no readout covers [5:5,1:4]\n",
-    }
-  })
-}
-
-test "check reports the picture and the binning that it was given" with scenarios {
-  with_tool(() => {
-    input = "picture [3:6,2:4]\nbinning 2x3\nreadout a DATASEC=[1:2,1:1] DETSEC=[6:3,2:4]"
-    expect run_command("check -", input: input)
-      == prints("ok: one picture of [3:6,2:4] from 1 readout, binned 2x3")
-  })
 }
 
 test "every other command refuses a layout that fails the check" with scenarios {
@@ -69,45 +50,12 @@ test "every other command refuses a layout that fails the check" with scenarios 
   })
 }
 
-test "input that can't be read exits with 2" with scenarios {
+test "a clash in a shared frame is enough to refuse a layout" with scenarios {
   with_tool(() => {
-    expect run_command("check none") == stops(2, "none: no such file or folder")
-    expect run_command("check -") == stops(2, "there are no readouts")
-    expect run_command("check -", input: [0xff]) == stops(2, "the layout isn't UTF-8 text")
-    expect run_command("check -", input: "\nreadout a")
-      == stops(2, "line 2: readout a has no DATASEC")
-    expect run_command("check").exit_code == 2
-  })
-}
-
-test "pixels map in both directions" with scenarios {
-  with_tool(() => {
-    expect run_command("to-detector camera left 1024,7") == prints("1024,7")
-    expect run_command("to-detector camera right 1,7") == prints("2048,7")
-    expect run_command("to-raw camera 1025,4096") == prints("right 1024,4096")
-
-    binned = "binning 2x1\nreadout a DATASEC=[1:2,1:2] DETSEC=[4:1,1:2]"
-    expect run_command("to-detector - a 1,2", input: binned) == prints("[3:4,2:2]")
-    expect run_command("to-raw - 3,2", input: binned) == prints("a 1,2")
-
-    dashed = "readout -a DATASEC=[1:2,1:2] DETSEC=[2:1,1:2]"
-    expect run_command("to-raw - 1,2", input: dashed) == prints("-a 2,2")
-    expect run_command("to-detector - -- -a 2,2", input: dashed) == prints("1,2")
-  })
-}
-
-test "a pixel that isn't in the picture is refused" with scenarios {
-  with_tool(() => {
-    expect run_command("to-detector camera left 1025,1")
-      == stops(1, "raw pixel 1025,1 is in the calibration strip, so it isn't in the picture")
-    expect run_command("to-detector camera left 1057,1")
-      == stops(1, "raw pixel 1057,1 is outside the data section [1:1024,1:4096]")
-    expect run_command("to-detector camera top 1,1") == stops(1, "no readout is named top")
-    expect run_command("to-raw camera 2049,1")
-      == stops(1, "pixel 2049,1 is outside the picture [1:2048,1:4096]")
-    expect run_command("to-raw broken 1,1")
-      == stops(1, "the pieces don't form one picture: `sections check` lists 2 problems")
-    expect run_command("to-raw camera 0,1").exit_code == 2
+    for line in ["to-detector - left 1,1", "to-raw - 1,1", "crop - [1:2,1:2]", "bin - 1x1"] {
+      expect run_command(line, input: concat([camera, "frame shared"]))
+        == stops(1, "the pieces don't form one picture: `sections check` lists 1 problem")
+    }
   })
 }
 
@@ -192,66 +140,6 @@ test "after a crop, blocks begin at the window's corner" with scenarios {
       1,
       "that binning would combine pixel 1024,1 of readout left with pixel 1025,1 of readout right",
     )
-  })
-}
-
-test "a comment doesn't hide the readouts after a bare CR" with scenarios {
-  with_tool(() => {
-    overlapping = "readout a DATASEC=[1:2,1:2] DETSEC=[1:2,1:2]  # left\r"
-      + "readout b DATASEC=[1:2,1:2] DETSEC=[2:3,1:2]  # right\r"
-    expect run_command("check -", input: overlapping)
-      == stops(2, "line 1: a line has to end with LF or CR LF, and no other line break")
-  })
-}
-
-test "a name with a character that can't be seen can't be read" with scenarios {
-  with_tool(() => {
-    twins = """
-      readout left DATASEC=[1:10,1:10] DETSEC=[1:10,1:10]
-      readout left\u{a0} DATASEC=[1:10,1:10] DETSEC=[11:20,1:10]
-      """
-    expect run_command("check -", input: twins)
-      == stops(2, "line 2: a readout's name can't have the invisible character U+00A0")
-
-    chip = "chip we\u{200b}st [1:10,1:10]\nreadout a DATASEC=[1:10,1:10] DETSEC=[1:10,1:10]"
-    expect run_command("to-chip - 1,1", input: chip)
-      == stops(2, "line 1: a chip's name can't have the invisible character U+200B")
-  })
-}
-
-test "check lists a shared frame's clashes last, and the other commands refuse it" with scenarios {
-  with_tool(() => {
-    input = """
-      frame shared
-      readout left DATASEC=[1:100,1:50] BIASSEC=[101:112,1:50] DETSEC=[1:100,1:50]
-      readout mid DATASEC=[111:210,1:50] BIASSEC=[211:220,1:50] DETSEC=[101:200,1:50]
-      readout right DATASEC=[100:1,1:50] BIASSEC=[101:120,1:50] DETSEC=[301:202,1:50]
-      """
-    expect run_command("check -", input: input) == CommandResult {
-      exit_code: 1,
-      stdout: "gap: no readout covers [201:201,1:50]\n"
-        + "frame: the strip of left and the data of mid share raw [111:112,1:50]\n"
-        + "frame: the data of left and the data of right share raw [1:100,1:50]\n",
-    }
-
-    for line in ["to-detector - left 1,1", "to-raw - 1,1", "crop - [1:2,1:2]", "bin - 1x1"] {
-      expect run_command(line, input: concat([camera, "frame shared"]))
-        == stops(1, "the pieces don't form one picture: `sections check` lists 1 problem")
-    }
-
-    expect run_command("check -", input: "frame")
-      == stops(2, "line 1: a frame line has to be `frame shared`")
-  })
-}
-
-test "a sound shared frame is checked and mapped like any other camera" with scenarios {
-  with_tool(() => {
-    expect run_command("check shared")
-      == prints("ok: one picture of [1:2048,1:64] from 2 readouts, binned 1x1")
-    expect run_command("to-raw shared 1025,7") == prints("right 1025,7")
-    expect run_command("to-detector shared right 2048,7") == prints("2048,7")
-    expect run_command("to-detector shared right 2049,7")
-      == stops(1, "raw pixel 2049,7 is outside the data section [2048:1025,1:64]")
   })
 }
 
@@ -349,85 +237,6 @@ test "a strip is lost with the columns of another readout's data" with scenarios
         + "readout a DATASEC=[1:4,1:2] DETSEC=[1:4,1:2]\n",
       stderr: "sections: warning: nothing is left of readout a's calibration strip\n",
     }
-  })
-}
-
-test "check passes a mosaic, and counts the chips that the picture meets" with scenarios {
-  with_tool(() => {
-    passed = prints("ok: one picture of [1:461,1:100] from 4 readouts on 2 chips, binned 1x1")
-    expect run_command("check mosaic") == passed
-    with_far_chip = concat([mosaic, "picture [1:461,1:100]\nchip far [523:622,1:100]"])
-    expect run_command("check -", input: with_far_chip) == passed
-
-    cut = "picture [1:5,1:2]\nchip a [9:3,1:4]\nreadout a DATASEC=[1:3,1:2] DETSEC=[3:5,1:2]"
-    expect run_command("check -", input: cut)
-      == prints("ok: one picture of [1:5,1:2] from 1 readout on 1 chip, binned 1x1")
-    expect run_command("check -", input: concat([mosaic, "chip west [500:501,1:2]"]))
-      == stops(2, "line 8: two chips are named west")
-  })
-}
-
-test "check lists a mosaic's chip problems, and then each chip's gaps" with scenarios {
-  with_tool(() => {
-    input = """
-      readout w1 DATASEC=[1:100,1:100] DETSEC=[1:100,1:100]
-      readout e1 DATASEC=[1:210,1:50] DETSEC=[461:252,100:51]
-      chip north [1:200,121:220]
-      chip west [1:200,1:100]
-      chip east [461:262,100:1]
-      chip guide [200:191,130:91]
-      """
-    expect run_command("check -", input: input) == CommandResult {
-      exit_code: 1,
-      stdout: "chip: chips north and guide both cover [191:200,121:130]\n"
-        + "chip: readout e1 at [461:252,100:51] isn't within one chip\n"
-        + "gap: no readout covers [1:200,121:220] on chip north\n"
-        + "gap: no readout covers [101:200,1:100] on chip west\n"
-        + "gap: no readout covers [262:461,1:50] on chip east\n"
-        + "gap: no readout covers [191:200,91:130] on chip guide\n",
-    }
-  })
-}
-
-test "a chip's own pixels map in both directions, unbinned, in the picture or not" with scenarios {
-  with_tool(() => {
-    expect run_command("to-chip mosaic 461,1") == prints("east 1,100")
-    expect run_command("from-chip mosaic east 1,100") == prints("461,1")
-    expect run_command("from-chip mosaic east 200,3") == prints("262,98")
-
-    input = """
-      picture [1:100,1:100]
-      binning 2x2
-      chip west [1:200,1:100]
-      chip east [461:262,100:1]
-      readout w1 DATASEC=[1:50,1:50] DETSEC=[1:100,1:100]
-      """
-    expect run_command("to-chip - 300,7", input: input) == prints("east 162,94")
-    expect run_command("from-chip - east 162,94", input: input) == prints("300,7")
-    expect run_command("to-chip - 4,7", input: input) == prints("west 4,7")
-  })
-}
-
-test "a pixel that isn't on a chip is refused" with scenarios {
-  with_tool(() => {
-    expect run_command("to-chip mosaic 230,50") == stops(1, "pixel 230,50 is on no chip")
-    expect run_command("to-chip camera 1,1") == stops(1, "pixel 1,1 is on no chip")
-    expect run_command("from-chip mosaic e1 1,1") == stops(1, "no chip is named e1")
-    for pixel in ["201,1", "1,101"] {
-      expect run_command("from-chip mosaic east {pixel}")
-        == stops(1, "pixel {pixel} is beyond chip east, which has 200x100 pixels")
-    }
-
-    expect run_command("from-chip mosaic east 0,1").exit_code == 2
-  })
-}
-
-test "to-raw tells a mosaic's dead space from what's outside its picture" with scenarios {
-  with_tool(() => {
-    expect run_command("to-raw mosaic 262,1") == prints("e2 1,100")
-    expect run_command("to-raw mosaic 230,50") == stops(1, "pixel 230,50 is on no chip")
-    expect run_command("to-raw mosaic 462,50")
-      == stops(1, "pixel 462,50 is outside the picture [1:461,1:100]")
   })
 }
 
