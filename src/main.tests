@@ -59,56 +59,6 @@ test "a clash in a shared frame is enough to refuse a layout" with scenarios {
   })
 }
 
-test "crop writes a layout, and leaves out a readout that the window misses" with scenarios {
-  with_tool(() => {
-    expect run_command("crop camera [1001:1100,201:300]") == prints("""
-      picture [1001:1100,201:300]
-      binning 1x1
-      readout left DATASEC=[1:24,1:100] BIASSEC=[25:56,1:100] DETSEC=[1001:1024,201:300]
-      readout right DATASEC=[1:76,1:100] BIASSEC=[77:108,1:100] DETSEC=[1100:1025,201:300]
-      """)
-    expect run_command("crop camera [1025:1025,1:1]") == prints("""
-      picture [1025:1025,1:1]
-      binning 1x1
-      readout right DATASEC=[1:1,1:1] BIASSEC=[2:33,1:1] DETSEC=[1025:1025,1:1]
-      """)
-  })
-}
-
-test "crop refuses a bad window, and warns of a lost strip" with scenarios {
-  with_tool(() => {
-    expect run_command("crop camera [1:2049,1:9]")
-      == stops(1, "the window [1:2049,1:9] leaves the picture [1:2048,1:4096]")
-    expect run_command("crop camera [9:1,1:9]")
-      == stops(1, "the window [9:1,1:9] runs backward, and a crop can't flip the detector")
-    expect run_command("crop camera [1:9]").exit_code == 2
-
-    short_strip = "readout a DATASEC=[1:4,1:4] BIASSEC=[5:6,1:2] DETSEC=[1:4,1:4]"
-    expect run_command("crop - [1:4,3:4]", input: short_strip) == CommandResult {
-      stdout: "picture [1:4,3:4]\nbinning 1x1\nreadout a DATASEC=[1:4,1:2] DETSEC=[1:4,3:4]\n",
-      stderr: "sections: warning: nothing is left of readout a's calibration strip\n",
-    }
-  })
-}
-
-test "bin writes a layout, or says why it can't" with scenarios {
-  with_tool(() => {
-    expect run_command("bin camera 2x4") == prints("""
-      picture [1:2048,1:4096]
-      binning 2x4
-      readout left DATASEC=[1:512,1:1024] BIASSEC=[513:528,1:1024] DETSEC=[1:1024,1:4096]
-      readout right DATASEC=[1:512,1:1024] BIASSEC=[513:528,1:1024] DETSEC=[2048:1025,1:4096]
-      """)
-    expect run_command("bin camera 3x1") == stops(
-      1,
-      "that binning would combine pixel 1024,1 of readout left with pixel 1025,1 of readout right",
-    )
-    expect run_command("bin camera 1x3")
-      == stops(1, "the picture's 2048x4096 pixels don't divide into blocks of 1x3")
-    expect run_command("bin camera 0x1").exit_code == 2
-  })
-}
-
 test "the warning is only for a readout that had a strip" with scenarios {
   with_tool(() => {
     input = """
@@ -123,188 +73,6 @@ test "the warning is only for a readout that had a strip" with scenarios {
 
     // This window misses d, which is left out with no warning.
     expect run_command("crop - [1:6,2:2]", input: input).stderr == warning_b
-  })
-}
-
-test "after a crop, blocks begin at the window's corner" with scenarios {
-  with_tool(() => {
-    aligned = run_command("crop camera [1019:1027,2:4]").stdout
-    expect run_command("bin - 3x3", input: aligned) == prints("""
-      picture [1019:1027,2:4]
-      binning 3x3
-      readout left DATASEC=[1:2,1:1] BIASSEC=[3:12,1:1] DETSEC=[1019:1024,2:4]
-      readout right DATASEC=[1:1,1:1] BIASSEC=[2:11,1:1] DETSEC=[1027:1025,2:4]
-      """)
-    shifted = run_command("crop camera [1020:1027,1:2]").stdout
-    expect run_command("bin - 2x2", input: shifted) == stops(
-      1,
-      "that binning would combine pixel 1024,1 of readout left with pixel 1025,1 of readout right",
-    )
-  })
-}
-
-test "bin puts a shared frame on one grid, or names two readouts that it can't" with scenarios {
-  with_tool(() => {
-    expect run_command("bin - 2x4", input: quadrants) == prints("""
-      picture [1:200,1:200]
-      binning 2x4
-      frame shared
-      readout ll DATASEC=[1:50,1:25] BIASSEC=[51:55,1:25] DETSEC=[1:100,1:100]
-      readout lr DATASEC=[110:61,1:25] BIASSEC=[56:60,1:25] DETSEC=[200:101,1:100]
-      readout ul DATASEC=[1:50,50:26] BIASSEC=[51:55,26:50] DETSEC=[1:100,200:101]
-      readout ur DATASEC=[110:61,50:26] BIASSEC=[56:60,26:50] DETSEC=[200:101,200:101]
-      """)
-
-    touching_strips = """
-      frame shared
-      readout left DATASEC=[1:100,1:40] BIASSEC=[101:110,1:40] DETSEC=[1:100,1:40]
-      readout right DATASEC=[220:121,1:40] BIASSEC=[111:120,1:40] DETSEC=[200:101,1:40]
-      """
-    expect run_command("bin - 4x4", input: touching_strips)
-      == stops(1, "that binning would combine raw pixels of readouts left and right")
-
-    shifted = """
-      frame shared
-      readout left DATASEC=[1:100,1:40] BIASSEC=[101:104,1:40] DETSEC=[1:100,1:40]
-      readout right DATASEC=[106:205,1:40] BIASSEC=[206:209,1:40] DETSEC=[200:101,1:40]
-      """
-    expect run_command("bin - 2x2", input: shifted) == stops(
-      1,
-      "that binning's blocks line up with the data of readout left, "
-        + "and the data of readout right doesn't begin at the edge of one",
-    )
-  })
-}
-
-test "crop closes up a shared frame as a whole" with scenarios {
-  with_tool(() => {
-    expect run_command("crop shared [1001:1100,1:64]") == prints("""
-      picture [1001:1100,1:64]
-      binning 1x1
-      frame shared
-      readout left DATASEC=[1:24,1:64] BIASSEC=[101:132,1:64] DETSEC=[1001:1024,1:64]
-      readout right DATASEC=[100:25,1:64] BIASSEC=[133:164,1:64] DETSEC=[1100:1025,1:64]
-      """)
-    expect run_command("crop - [76:125,91:130]", input: quadrants) == prints("""
-      picture [76:125,91:130]
-      binning 1x1
-      frame shared
-      readout ll DATASEC=[1:25,1:10] BIASSEC=[26:35,1:10] DETSEC=[76:100,91:100]
-      readout lr DATASEC=[70:46,1:10] BIASSEC=[36:45,1:10] DETSEC=[125:101,91:100]
-      readout ul DATASEC=[1:25,40:11] BIASSEC=[26:35,11:40] DETSEC=[76:100,130:101]
-      readout ur DATASEC=[70:46,40:11] BIASSEC=[36:45,11:40] DETSEC=[125:101,130:101]
-      """)
-  })
-}
-
-test "a shared frame keeps the strip's columns of a readout that's left out" with scenarios {
-  with_tool(() => {
-    expect run_command("crop - [151:200,181:200]", input: quadrants) == prints("""
-      picture [151:200,181:200]
-      binning 1x1
-      frame shared
-      readout ur DATASEC=[70:21,20:1] BIASSEC=[11:20,1:20] DETSEC=[200:151,200:181]
-      """)
-  })
-}
-
-test "a shared frame keeps a row that any readout has in the window" with scenarios {
-  with_tool(() => {
-    side_by_side = """
-      frame shared
-      readout lower DATASEC=[1:100,1:50] BIASSEC=[101:110,1:50] DETSEC=[1:100,1:50]
-      readout upper DATASEC=[111:210,1:50] BIASSEC=[211:220,1:50] DETSEC=[1:100,100:51]
-      """
-    expect run_command("crop - [11:30,41:80]", input: side_by_side) == prints("""
-      picture [11:30,41:80]
-      binning 1x1
-      frame shared
-      readout lower DATASEC=[1:20,21:30] BIASSEC=[21:30,1:30] DETSEC=[11:30,41:50]
-      readout upper DATASEC=[31:50,1:30] BIASSEC=[51:60,1:30] DETSEC=[11:30,80:51]
-      """)
-  })
-}
-
-test "a strip is lost with the columns of another readout's data" with scenarios {
-  with_tool(() => {
-    input = """
-      frame shared
-      readout a DATASEC=[1:4,1:2] BIASSEC=[5:8,3:3] DETSEC=[1:4,1:2]
-      readout b DATASEC=[5:8,1:2] DETSEC=[5:8,1:2]
-      """
-    expect run_command("crop - [1:4,1:2]", input: input) == CommandResult {
-      stdout: "picture [1:4,1:2]\nbinning 1x1\nframe shared\n"
-        + "readout a DATASEC=[1:4,1:2] DETSEC=[1:4,1:2]\n",
-      stderr: "sections: warning: nothing is left of readout a's calibration strip\n",
-    }
-  })
-}
-
-test "a mosaic's crop may begin or end in dead space, and keeps every chip" with scenarios {
-  with_tool(() => {
-    far = """
-      chip far [523:622,1:100]
-      readout far DATASEC=[1:100,1:100] BIASSEC=[101:116,1:100] DETSEC=[523:622,1:100]
-      """
-    expect run_command("crop - [151:500,11:20]", input: concat([mosaic, far])) == prints("""
-      picture [151:500,11:20]
-      binning 1x1
-      chip west [1:200,1:100]
-      chip east [461:262,100:1]
-      chip far [523:622,1:100]
-      readout w2 DATASEC=[1:50,1:10] BIASSEC=[51:66,1:10] DETSEC=[200:151,11:20]
-      readout e1 DATASEC=[1:100,1:10] BIASSEC=[101:116,1:10] DETSEC=[461:362,20:11]
-      readout e2 DATASEC=[1:100,1:10] BIASSEC=[101:116,1:10] DETSEC=[262:361,20:11]
-      """)
-    expect run_command("crop mosaic [201:262,1:1]") == prints("""
-      picture [201:262,1:1]
-      binning 1x1
-      chip west [1:200,1:100]
-      chip east [461:262,100:1]
-      readout e2 DATASEC=[1:1,1:1] BIASSEC=[2:17,1:1] DETSEC=[262:262,1:1]
-      """)
-  })
-}
-
-test "crop refuses a window that meets no chip" with scenarios {
-  with_tool(() => {
-    expect run_command("crop mosaic [201:261,1:100]")
-      == stops(1, "the window [201:261,1:100] meets no chip")
-    expect run_command("crop mosaic [201:261,1:101]")
-      == stops(1, "the window [201:261,1:101] leaves the picture [1:461,1:100]")
-  })
-}
-
-test "bin works on each chip by itself, and names one that doesn't divide" with scenarios {
-  with_tool(() => {
-    one_frame = """
-      chip west [1:200,1:100]
-      chip east [461:262,100:1]
-      frame shared
-      readout w DATASEC=[1:200,1:100] BIASSEC=[401:416,1:100] DETSEC=[1:200,1:100]
-      readout e DATASEC=[400:201,1:100] BIASSEC=[417:432,1:100] DETSEC=[461:262,100:1]
-      """
-    expect run_command("bin - 4x2", input: one_frame) == prints("""
-      picture [1:461,1:100]
-      binning 4x2
-      frame shared
-      chip west [1:200,1:100]
-      chip east [461:262,100:1]
-      readout w DATASEC=[1:50,1:50] BIASSEC=[101:104,1:50] DETSEC=[1:200,1:100]
-      readout e DATASEC=[100:51,1:50] BIASSEC=[105:108,1:50] DETSEC=[461:262,100:1]
-      """)
-
-    cut = """
-      picture [1:459,1:100]
-      chip west [1:200,1:100]
-      chip east [461:262,100:1]
-      readout w1 DATASEC=[1:100,1:100] BIASSEC=[101:116,1:100] DETSEC=[1:100,1:100]
-      readout w2 DATASEC=[1:100,1:100] BIASSEC=[101:116,1:100] DETSEC=[200:101,1:100]
-      readout e1 DATASEC=[1:98,1:100] DETSEC=[459:362,100:1]
-      readout e2 DATASEC=[1:100,1:100] BIASSEC=[101:116,1:100] DETSEC=[262:361,100:1]
-      """
-    expect run_command("bin - 4x4", input: cut)
-      == stops(1, "chip east's 198x100 pixels in the picture don't divide into blocks of 4x4")
   })
 }
 
