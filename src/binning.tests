@@ -48,7 +48,7 @@ test "the largest numbers bin without overflow" {
 }
 
 // A shared frame of two readouts, each with 4x4 pixels of data.
-fn pair(a: Str, b: Str) -> Text {
+pub fn pair(a: Str, b: Str) -> Text {
   "frame shared\nreadout a {a} DETSEC=[1:4,1:4]\nreadout b {b} DETSEC=[5:8,1:4]"
 }
 

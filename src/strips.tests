@@ -1,4 +1,4 @@
-import ./binning { BinRefusal }
+import ./binning { BinRefusal, pair }
 
 // Returns the new strips, with a dash for a readout that has none, or the refusal.
 fn strips_of(text: Str, x: Int, y: Int, width: Int) -> Text {
@@ -18,11 +18,6 @@ fn strips_of(text: Str, x: Int, y: Int, width: Int) -> Text {
 // One readout, with room for a strip on every side of its data.
 fn single(strip: Str) -> Text {
   "readout a DATASEC=[9:16,3:6] BIASSEC={strip} DETSEC=[1:8,1:4]"
-}
-
-// A shared frame of two readouts, each with 4x4 pixels of data.
-fn pair(a: Str, b: Str) -> Text {
-  "frame shared\nreadout a {a} DETSEC=[1:4,1:4]\nreadout b {b} DETSEC=[5:8,1:4]"
 }
 
 fn not_last(name: Str) -> Text {

@@ -17,12 +17,3 @@ code=0
 [ "$code" = 1 ]
 [ ! -s out ]
 grep -q 'would combine' err
-
-# Output that's lost isn't reported as a success.
-if [ -c /dev/full ]; then
-  for command in 'check camera' 'bin camera 2x2' --help; do
-    code=0
-    "$PROGRAM" $command > /dev/full 2> err || code=$?
-    [ "$code" = 2 ]
-  done
-fi

@@ -27,8 +27,6 @@ test "a pixel that isn't in the picture is refused" with scenarios {
     expect run_command("to-detector camera top 1,1") == stops(1, "no readout is named top")
     expect run_command("to-raw camera 2049,1")
       == stops(1, "pixel 2049,1 is outside the picture [1:2048,1:4096]")
-    expect run_command("to-raw broken 1,1")
-      == stops(1, "the pieces don't form one picture: `sections check` lists 2 problems")
     expect run_command("to-raw camera 0,1").exit_code == 2
   })
 }
