@@ -20,6 +20,22 @@ test "bin writes a layout, or says why it can't" with scenarios {
   })
 }
 
+test "a binned layout is binned again, with each readout's blocks on its own data" with scenarios {
+  with_tool(() => {
+    input = """
+      binning 2x1
+      readout a DATASEC=[6:65,1:20] BIASSEC=[5:1,1:20] DETSEC=[1:120,1:20]
+      readout b DATASEC=[1:30,1:20] BIASSEC=[32:42,1:20] DETSEC=[180:121,1:20]
+      """
+    expect run_command("bin - 3x2", input: input) == prints("""
+      picture [1:180,1:20]
+      binning 6x2
+      readout a DATASEC=[2:21,1:10] BIASSEC=[1:1,1:10] DETSEC=[1:120,1:20]
+      readout b DATASEC=[1:10,1:10] BIASSEC=[12:14,1:10] DETSEC=[180:121,1:20]
+      """)
+  })
+}
+
 test "after a crop, blocks begin at the window's corner" with scenarios {
   with_tool(() => {
     aligned = run_command("crop camera [1019:1027,2:4]").stdout

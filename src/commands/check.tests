@@ -23,6 +23,30 @@ test "check reports the picture and the binning that it was given" with scenario
   })
 }
 
+test "check lists each readout's own faults, then the overlaps, and then the gaps" with scenarios {
+  with_tool(() => {
+    input = """
+      picture [1:20,1:20]
+      readout a DATASEC=[1:10,1:10] BIASSEC=[12:10,1:10] DETSEC=[1:10,1:10]
+      readout b DATASEC=[1:10,1:9] DETSEC=[21:12,1:10]
+      readout c DATASEC=[1:6,1:6] DETSEC=[8:13,15:10]
+      """
+    expect run_command("check -", input: input) == CommandResult {
+      ..prints("""
+        strip: readout a has both strip and data at raw [10:10,1:10]
+        size: readout b has 10x9 pixels of data, binned 1x1, for a place of 10x10
+        outside: readout b at [21:12,1:10] leaves the picture [1:20,1:20]
+        overlap: readouts a and c both cover [8:10,10:10], and c overlaps 1 more before it
+        gap: no readout covers [11:11,1:9]
+        gap: no readout covers [1:7,11:15]
+        gap: no readout covers [14:20,11:15]
+        gap: no readout covers [1:20,16:20]
+        """),
+      exit_code: 1,
+    }
+  })
+}
+
 test "check passes a sound shared frame like any other camera" with scenarios {
   with_tool(() => {
     expect run_command("check shared")

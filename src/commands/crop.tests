@@ -34,6 +34,37 @@ test "crop refuses a bad window, and warns of a lost strip" with scenarios {
   })
 }
 
+test "a crop keeps a prescan, and loses a strip that lies beside skipped rows" with scenarios {
+  with_tool(() => {
+    input = """
+      readout low DATASEC=[9:108,1:50] BIASSEC=[1:8,1:50] DETSEC=[1:100,1:50]
+      readout high DATASEC=[9:108,1:50] BIASSEC=[111:120,1:20] DETSEC=[1:100,100:51]
+      readout side DATASEC=[1:40,1:100] DETSEC=[140:101,1:100]
+      """
+    expect run_command("crop - [21:60,41:70]", input: input) == CommandResult {
+      ..prints("""
+        picture [21:60,41:70]
+        binning 1x1
+        readout low DATASEC=[9:48,1:10] BIASSEC=[1:8,1:10] DETSEC=[21:60,41:50]
+        readout high DATASEC=[9:48,1:20] DETSEC=[21:60,70:51]
+        """),
+      stderr: "sections: warning: nothing is left of readout high's calibration strip\n",
+    }
+  })
+}
+
+test "crop refuses a window that splits a binned pixel, and names its readout" with scenarios {
+  with_tool(() => {
+    input = """
+      binning 2x4
+      readout left DATASEC=[5:54,1:10] BIASSEC=[1:4,1:10] DETSEC=[1:100,1:40]
+      readout right DATASEC=[5:54,1:10] BIASSEC=[1:4,1:10] DETSEC=[200:101,40:1]
+      """
+    expect run_command("crop - [1:101,1:40]", input: input)
+      == stops(1, "the window would split pixels of readout right, which are binned 2x4")
+  })
+}
+
 test "crop closes up a shared frame as a whole" with scenarios {
   with_tool(() => {
     expect run_command("crop shared [1001:1100,1:64]") == prints("""

@@ -18,6 +18,29 @@ test "pixels map in both directions" with scenarios {
   })
 }
 
+test "a binned raw pixel covers a forward section, even if its readout is flipped" with scenarios {
+  with_tool(() => {
+    input = """
+      binning 2x4
+      readout left DATASEC=[5:54,1:10] BIASSEC=[1:4,1:10] DETSEC=[1:100,1:40]
+      readout right DATASEC=[5:54,1:10] BIASSEC=[1:4,1:10] DETSEC=[200:101,40:1]
+      """
+    expect run_command("to-detector - right 7,2", input: input) == prints("[195:196,33:36]")
+  })
+}
+
+test "data that runs backward is mapped from its far end, and its prescan isn't" with scenarios {
+  with_tool(() => {
+    input = """
+      readout a DATASEC=[110:11,1:20] DETSEC=[1:100,1:20]
+      readout b DATASEC=[110:11,20:1] BIASSEC=[1:10,1:20] DETSEC=[200:101,1:20]
+      """
+    expect run_command("to-raw - 103,5", input: input) == prints("b 13,16")
+    expect run_command("to-detector - b 10,5", input: input)
+      == stops(1, "raw pixel 10,5 is in the calibration strip, so it isn't in the picture")
+  })
+}
+
 test "a pixel that isn't in the picture is refused" with scenarios {
   with_tool(() => {
     expect run_command("to-detector camera left 1025,1")

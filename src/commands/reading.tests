@@ -45,3 +45,11 @@ test "a name with a character that can't be seen can't be read" with scenarios {
       == stops(2, "line 1: a chip's name can't have the invisible character U+200B")
   })
 }
+
+test "a later mistake is reported in place of a name's invisible character" with scenarios {
+  with_tool(() => {
+    input = "readout left\u{a0} DATASEC=[1:10,1:10] DETSEC=[1:10,1:10]\nbinning 2\n"
+    expect run_command("check -", input: input)
+      == stops(2, "line 2: binning needs two factors, such as 2x2")
+  })
+}
