@@ -12,27 +12,30 @@ import ./sections { Pixel, Position, Section, Span }
 
 part binning/detector, binning/frame, binning/readout, proofs/binning
 
+// The first two reasons are the detector's, and the other two are a shared frame's.
 pub type BinRefusal =
   | mixes_readouts(Source, Source)
   | uneven(Region, current: Binning, factors: Binning)
-  | off_grid(first: Text, other: Text)
+  | off_frame_grid(first: Text, other: Text)
   | mixes_raw_pixels(earlier: Text, later: Text)
 
-fn bin_layout(layout: Layout, factors: Binning, block: Binning) -> Layout {
+fn bin_layout(layout: Layout, factors: Binning, new_binning: Binning) -> Layout {
   proved require forms_one_picture(layout)
-  proved require block.x == layout.binning.x * factors.x and block.y == layout.binning.y * factors.y
-  proved require every readout in layout.readouts { is_even(readout.place, block) }
-  proved require not layout.is_frame_shared or fits_one_grid(layout.readouts, factors)
+  proved require new_binning.x == layout.binning.x * factors.x
+    and new_binning.y == layout.binning.y * factors.y
+  proved require every readout in layout.readouts { is_even(readout.place, new_binning) }
+  proved require not layout.is_frame_shared or frame_takes_blocks(layout.readouts, factors)
   claim forms_one_picture(result) and result.is_frame_shared == layout.is_frame_shared
   claim result.picture == layout.picture
-    and result.binning == block
+    and result.binning == new_binning
     and result.chips == layout.chips
   claim result.readouts.size == layout.readouts.size
   claim every i in 0..layout.readouts.size {
-    is_binned(result.readouts[i], block, layout.readouts[i], layout.binning, factors)
+    is_binned(result.readouts[i], new_binning, layout.readouts[i], layout.binning, factors)
   }
 
-  readouts = layout.readouts.map(readout => bin_readout(readout, layout.binning, factors, block))
+  readouts =
+    layout.readouts.map(readout => bin_readout(readout, layout.binning, factors, new_binning))
 
   // No place moves, so the picture and its chips are covered as they were.
   prove every i in 0..readouts.size { readouts[i].place == layout.readouts[i].place }
@@ -44,7 +47,7 @@ fn bin_layout(layout: Layout, factors: Binning, block: Binning) -> Layout {
     grid = layout.readouts[0].data_section
     stays_in_its_blocks(
       readouts[earlier],
-      block,
+      new_binning,
       layout.readouts[earlier],
       layout.binning,
       factors,
@@ -52,7 +55,7 @@ fn bin_layout(layout: Layout, factors: Binning, block: Binning) -> Layout {
     )
     stays_in_its_blocks(
       readouts[later],
-      block,
+      new_binning,
       layout.readouts[later],
       layout.binning,
       factors,
@@ -60,7 +63,7 @@ fn bin_layout(layout: Layout, factors: Binning, block: Binning) -> Layout {
     )
   }
 
-  Layout { ..layout, binning: block, readouts }
+  Layout { ..layout, binning: new_binning, readouts }
 }
 
 // The factors apply to the pixels that the camera has now, which may be binned already.
@@ -69,8 +72,8 @@ pub fn bin(camera: Camera, factors: Binning) -> Camera {
   spec width = before.binning.x * factors.x
   spec height = before.binning.y * factors.y
   claim succeeds
-    == (regions_take_blocks(before, width, height)
-      and (not before.is_frame_shared or fits_one_grid(before.readouts, factors)))
+    == (detector_takes_blocks(before, width, height)
+      and (not before.is_frame_shared or frame_takes_blocks(before.readouts, factors)))
 
   claim if succeeds {
     after = result.layout
@@ -86,23 +89,23 @@ pub fn bin(camera: Camera, factors: Binning) -> Camera {
   }
 
   // A refusal gives a true reason.
-  claim if fails :mixes_readouts(a, b) { are_combined(a, b, before, width, height) }
+  claim if fails :mixes_readouts(a, b) { are_mixed_on_detector(a, b, before, width, height) }
   claim if fails :uneven(region, current, asked) {
     current == before.binning and asked == factors and is_uneven(region, before, width, height)
   }
 
-  claim if fails :off_grid(first, other) {
-    before.is_frame_shared and is_off_grid(first, other, before.readouts, factors)
+  claim if fails :off_frame_grid(first, other) {
+    before.is_frame_shared and is_off_frame_grid(first, other, before.readouts, factors)
   }
 
   claim if fails :mixes_raw_pixels(a, b) {
-    before.is_frame_shared and are_mixed(a, b, before.readouts, factors)
+    before.is_frame_shared and are_mixed_in_frame(a, b, before.readouts, factors)
   }
 
   layout = camera.layout
-  block = detector_block(camera, factors)
-  if layout.is_frame_shared { check_one_grid(layout.readouts, factors) }
-  cameras.from_sound(bin_layout(layout, factors, block))
+  new_binning = check_detector(camera, factors)
+  if layout.is_frame_shared { check_frame(layout.readouts, factors) }
+  cameras.from_sound(bin_layout(layout, factors, new_binning))
 }
 
 pub fn BinRefusal.message(self) -> Text {
@@ -119,8 +122,9 @@ pub fn BinRefusal.message(self) -> Text {
 
       "{pixels} don't divide into blocks of {factors}"
     }
-    :off_grid(first, other) => "that binning's blocks line up with the data of readout {first}, "
-      + "and the data of readout {other} doesn't begin at the edge of one"
+    :off_frame_grid(first, other) =>
+      "that binning's blocks line up with the data of readout {first}, "
+        + "and the data of readout {other} doesn't begin at the edge of one"
     :mixes_raw_pixels(earlier, later) =>
       "that binning would combine raw pixels of readouts {earlier} and {later}"
   }

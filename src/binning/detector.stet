@@ -3,25 +3,27 @@
 
 part of binning
 
+// A detector pixel, and the name of the readout that covers it.
 pub data Source { name: Text, pixel: Pixel }
 
-spec fn share_block(region: Span, size: Int, a: Int, b: Int) -> Bool {
+spec fn share_detector_block(region: Span, size: Int, a: Int, b: Int) -> Bool {
   size >= 1 and (a - region.low()) / size == (b - region.low()) / size
 }
 
 // Some block of this size has one pixel from this place, and one from elsewhere in the region.
-spec fn is_mixed(place: Section, region: Section, width: Int, height: Int) -> Bool {
+spec fn splits_detector_block(place: Section, region: Section, width: Int, height: Int) -> Bool {
   opaque
   any a: Pixel, b: Pixel {
     place.has(a)
       and region.has(b)
       and not place.has(b)
-      and share_block(region.x, width, a.x, b.x)
-      and share_block(region.y, height, a.y, b.y)
+      and share_detector_block(region.x, width, a.x, b.x)
+      and share_detector_block(region.y, height, a.y, b.y)
   }
 }
 
-spec fn is_on_grid(place: Span, region: Span, size: Position) -> Bool {
+// Each end of the place is at the edge of a block, or at the region's far end.
+spec fn is_on_detector_grid(place: Span, region: Span, size: Position) -> Bool {
   (place.low() - region.low()) % size == 0
     and (place.high() == region.high() or (place.high() - region.low() + 1) % size == 0)
 }
@@ -29,14 +31,16 @@ spec fn is_on_grid(place: Span, region: Span, size: Position) -> Bool {
 // Finds an end of the place that's in the middle of a block, and returns it and its neighbor.
 fn split_end(place: Span, region: Span, size: Position) -> (Position, Position)? {
   proved require region.contains(place)
-  claim (result is none) == is_on_grid(place, region, size)
+  claim (result is none) == is_on_detector_grid(place, region, size)
   claim if result is some((a, b)) {
-    place.has(a) and region.has(b) and not place.has(b) and share_block(region, size, a, b)
+    place.has(a) and region.has(b) and not place.has(b) and share_detector_block(region, size, a, b)
   }
 
   claim if result is none {
     every a: Position, b: Position {
-      if place.has(a) and region.has(b) and share_block(region, size, a, b) { place.has(b) }
+      if place.has(a) and region.has(b) and share_detector_block(region, size, a, b) {
+        place.has(b)
+      }
     }
   }
 
@@ -48,26 +52,27 @@ fn split_end(place: Span, region: Span, size: Position) -> (Position, Position)?
 }
 
 // Finds a pixel of the place and a neighbor outside it that would be combined.
-fn mixed_pair(place: Section, region: Section, block: Binning) -> (Pixel, Pixel)? {
+fn mixed_pair(place: Section, region: Section, new_binning: Binning) -> (Pixel, Pixel)? {
   proved require region.contains(place)
-  claim (result is not none) == is_mixed(place, region, block.x, block.y)
+  claim (result is not none) == splits_detector_block(place, region, new_binning.x, new_binning.y)
   claim (result is none)
-    == (is_on_grid(place.x, region.x, block.x) and is_on_grid(place.y, region.y, block.y))
+    == (is_on_detector_grid(place.x, region.x, new_binning.x)
+      and is_on_detector_grid(place.y, region.y, new_binning.y))
   claim if result is some((a, b)) {
     place.has(a)
       and region.has(b)
       and not place.has(b)
-      and share_block(region.x, block.x, a.x, b.x)
-      and share_block(region.y, block.y, a.y, b.y)
+      and share_detector_block(region.x, new_binning.x, a.x, b.x)
+      and share_detector_block(region.y, new_binning.y, a.y, b.y)
   }
 
   x = place.x.low()
   y = place.y.low()
-  if split_end(place.x, region.x, block.x) is some((inside, beyond)) {
+  if split_end(place.x, region.x, new_binning.x) is some((inside, beyond)) {
     return (Pixel { x: inside, y }, Pixel { x: beyond, y })
   }
 
-  if split_end(place.y, region.y, block.y) is some((inside, beyond)) {
+  if split_end(place.y, region.y, new_binning.y) is some((inside, beyond)) {
     return (Pixel { x, y: inside }, Pixel { x, y: beyond })
   }
 
@@ -86,30 +91,46 @@ fn source_of(camera: Camera, pixel: Pixel) -> Source {
   Source { name: camera.layout.readouts[raw.readout].name, pixel }
 }
 
-fn is_even(section: Section, block: Binning) -> Bool {
-  section.x.size() % block.x == 0 and section.y.size() % block.y == 0
+fn is_even(section: Section, new_binning: Binning) -> Bool {
+  section.x.size() % new_binning.x == 0 and section.y.size() % new_binning.y == 0
 }
 
 // The section divides into blocks of this size, and none of them has pixels from two readouts.
-spec fn takes_blocks(section: Section, readouts: [Readout], width: Int, height: Int) -> Bool {
+spec fn region_takes_blocks(
+  section: Section,
+  readouts: [Readout],
+  width: Int,
+  height: Int,
+) -> Bool {
   section.x.size() % width == 0 and section.y.size() % height == 0 and every readout in readouts {
-    if section.contains(readout.place) { not is_mixed(readout.place, section, width, height) }
+    if section.contains(readout.place) {
+      not splits_detector_block(readout.place, section, width, height)
+    }
   }
 }
 
-spec fn regions_take_blocks(layout: Layout, width: Int, height: Int) -> Bool {
+spec fn detector_takes_blocks(layout: Layout, width: Int, height: Int) -> Bool {
   every region: Region {
-    if layout.has_region(region) { takes_blocks(region.section, layout.readouts, width, height) }
+    if layout.has_region(region) {
+      region_takes_blocks(region.section, layout.readouts, width, height)
+    }
   }
 }
 
-spec fn are_combined(a: Source, b: Source, layout: Layout, width: Int, height: Int) -> Bool {
+// The two pixels belong to different readouts, and are in one block.
+spec fn are_mixed_on_detector(
+  a: Source,
+  b: Source,
+  layout: Layout,
+  width: Int,
+  height: Int,
+) -> Bool {
   a.is_true_of(layout) and b.is_true_of(layout) and a.name != b.name and any region: Region {
     layout.has_region(region)
       and region.section.has(a.pixel)
       and region.section.has(b.pixel)
-      and share_block(region.section.x, width, a.pixel.x, b.pixel.x)
-      and share_block(region.section.y, height, a.pixel.y, b.pixel.y)
+      and share_detector_block(region.section.x, width, a.pixel.x, b.pixel.x)
+      and share_detector_block(region.section.y, height, a.pixel.y, b.pixel.y)
   }
 }
 
@@ -118,12 +139,12 @@ spec fn is_uneven(region: Region, layout: Layout, width: Int, height: Int) -> Bo
     and (region.section.x.size() % width != 0 or region.section.y.size() % height != 0)
 }
 
-// Refuses a binning that the detector can't take, and otherwise returns the size of its blocks.
-fn detector_block(camera: Camera, factors: Binning) -> Binning {
+// Refuses a binning that the detector can't take, and otherwise returns the new layout's binning.
+fn check_detector(camera: Camera, factors: Binning) -> Binning {
   spec before = camera.layout
   spec width = before.binning.x * factors.x
   spec height = before.binning.y * factors.y
-  claim succeeds == regions_take_blocks(before, width, height)
+  claim succeeds == detector_takes_blocks(before, width, height)
   claim if succeeds {
     result.x == width
       and result.y == height
@@ -131,7 +152,7 @@ fn detector_block(camera: Camera, factors: Binning) -> Binning {
   }
 
   claim if fails { fails :mixes_readouts(_, _) or fails :uneven(_, _, _) }
-  claim if fails :mixes_readouts(a, b) { are_combined(a, b, before, width, height) }
+  claim if fails :mixes_readouts(a, b) { are_mixed_on_detector(a, b, before, width, height) }
   claim if fails :uneven(region, current, asked) {
     current == before.binning and asked == factors and is_uneven(region, before, width, height)
   }
@@ -142,7 +163,7 @@ fn detector_block(camera: Camera, factors: Binning) -> Binning {
   too_large = BinRefusal.uneven(first, layout.binning, factors)
 
   // A block that's too large to count is larger than any region.
-  block = Binning {
+  new_binning = Binning {
     x: layout.binning.x.checked_mul(factors.x) else fail too_large,
     y: layout.binning.y.checked_mul(factors.y) else fail too_large,
   }
@@ -151,7 +172,7 @@ fn detector_block(camera: Camera, factors: Binning) -> Binning {
     invariant every done in layout.readouts[..index] {
       every region in regions {
         if region.section.contains(done.place) {
-          mixed_pair(done.place, region.section, block) is none
+          mixed_pair(done.place, region.section, new_binning) is none
         }
       }
     }
@@ -162,23 +183,23 @@ fn detector_block(camera: Camera, factors: Binning) -> Binning {
       if region.section.contains(readout.place) { region.section == home.section }
     }
 
-    if mixed_pair(readout.place, home.section, block) is some((inside, beyond)) {
+    if mixed_pair(readout.place, home.section, new_binning) is some((inside, beyond)) {
       (a, b) = (source_of(camera, inside), source_of(camera, beyond))
-      proof combined_in(home, a, b, layout, width, height)
+      proof mixed_in_region(home, a, b, layout, width, height)
       fail BinRefusal.mixes_readouts(a, b)
     }
   }
 
-  if regions.first_where(region => not is_even(region.section, block)) is some(uneven) {
+  if regions.first_where(region => not is_even(region.section, new_binning)) is some(uneven) {
     fail BinRefusal.uneven(uneven, layout.binning, factors)
   }
 
-  prove every readout in layout.readouts { is_even(readout.place, block) } by {
+  prove every readout in layout.readouts { is_even(readout.place, new_binning) } by {
     if regions.first_where(region => region.section.contains(readout.place)) is some(home) {
-      even_on_grid(readout.place.x, home.section.x, block.x)
-      even_on_grid(readout.place.y, home.section.y, block.y)
+      even_on_detector_grid(readout.place.x, home.section.x, new_binning.x)
+      even_on_detector_grid(readout.place.y, home.section.y, new_binning.y)
     }
   }
 
-  block
+  new_binning
 }

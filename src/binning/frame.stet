@@ -19,8 +19,9 @@ spec fn touches(span: Span, grid: Span, factor: Position, position: Int) -> Bool
   start <= span.high() and span.low() < start + factor
 }
 
-// The block holds a raw pixel of the readout's data or strip.
-spec fn reaches(readout: Readout, grid: Section, factors: Binning, block: Pixel) -> Bool {
+// The block holds a raw pixel of the readout's data or strip. A block is known by the pixel that it
+// becomes in the binned frame.
+spec fn reaches_block(readout: Readout, grid: Section, factors: Binning, block: Pixel) -> Bool {
   opaque
   any raw: Pixel {
     owns(readout, raw)
@@ -29,24 +30,25 @@ spec fn reaches(readout: Readout, grid: Section, factors: Binning, block: Pixel)
   }
 }
 
-spec fn share_raw_block(a: Readout, b: Readout, grid: Section, factors: Binning) -> Bool {
+spec fn share_frame_block(a: Readout, b: Readout, grid: Section, factors: Binning) -> Bool {
   opaque
   any block: Pixel {
-    reaches(a, grid, factors, block) and reaches(b, grid, factors, block)
+    reaches_block(a, grid, factors, block) and reaches_block(b, grid, factors, block)
   }
 }
 
 // A shared frame can be binned on the grid of its first readout's data.
-spec fn fits_one_grid(readouts: [Readout], factors: Binning) -> Bool {
+spec fn frame_takes_blocks(readouts: [Readout], factors: Binning) -> Bool {
   every later in 0..readouts.size {
     grid = readouts[0].data_section
     is_lined_up(readouts[later], grid, factors) and every earlier in 0..later {
-      not share_raw_block(readouts[earlier], readouts[later], grid, factors)
+      not share_frame_block(readouts[earlier], readouts[later], grid, factors)
     }
   }
 }
 
-spec fn is_off_grid(first: Str, other: Str, readouts: [Readout], factors: Binning) -> Bool {
+// The first readout has the name `first`, and the data of `other` isn't lined up with its blocks.
+spec fn is_off_frame_grid(first: Str, other: Str, readouts: [Readout], factors: Binning) -> Bool {
   opaque
   any readout in readouts {
     readouts[0].name == first
@@ -55,13 +57,14 @@ spec fn is_off_grid(first: Str, other: Str, readouts: [Readout], factors: Binnin
   }
 }
 
-spec fn are_mixed(a: Str, b: Str, readouts: [Readout], factors: Binning) -> Bool {
+// Some block holds raw pixels of both of the named readouts, of which `a` is the earlier.
+spec fn are_mixed_in_frame(a: Str, b: Str, readouts: [Readout], factors: Binning) -> Bool {
   opaque
   any later in 0..readouts.size {
     any earlier in 0..later {
       readouts[earlier].name == a
         and readouts[later].name == b
-        and share_raw_block(readouts[earlier], readouts[later], readouts[0].data_section, factors)
+        and share_frame_block(readouts[earlier], readouts[later], readouts[0].data_section, factors)
     }
   }
 }
@@ -93,7 +96,7 @@ fn rounded_out(readout: Readout, grid: Section, factors: Binning) -> Readout {
   claim never panics
   claim result.name == readout.name
   claim every block: Pixel {
-    owns(result, block) == reaches(readout, grid, factors, block)
+    owns(result, block) == reaches_block(readout, grid, factors, block)
   } by {
     reaches_by_axes(readout, grid, factors, block)
   }
@@ -109,18 +112,21 @@ fn rounded_out(readout: Readout, grid: Section, factors: Binning) -> Readout {
 }
 
 // Refuses a binning that a shared frame can't take.
-fn check_one_grid(readouts: [Readout], factors: Binning) {
-  claim succeeds == fits_one_grid(readouts, factors)
-  claim if fails { fails :off_grid(_, _) or fails :mixes_raw_pixels(_, _) }
-  claim if fails :off_grid(first, other) { is_off_grid(first, other, readouts, factors) }
-  claim if fails :mixes_raw_pixels(a, b) { are_mixed(a, b, readouts, factors) }
+fn check_frame(readouts: [Readout], factors: Binning) {
+  claim succeeds == frame_takes_blocks(readouts, factors)
+  claim if fails { fails :off_frame_grid(_, _) or fails :mixes_raw_pixels(_, _) }
+  claim if fails :off_frame_grid(first, other) {
+    is_off_frame_grid(first, other, readouts, factors)
+  }
+
+  claim if fails :mixes_raw_pixels(a, b) { are_mixed_in_frame(a, b, readouts, factors) }
 
   first = readouts.first() else return
   grid = first.data_section
   for readout in readouts {
     if (readout.data_section.x.low() - grid.x.low()) % factors.x != 0
         or (readout.data_section.y.low() - grid.y.low()) % factors.y != 0 {
-      fail BinRefusal.off_grid(first.name, readout.name)
+      fail BinRefusal.off_frame_grid(first.name, readout.name)
     }
   }
 

@@ -81,7 +81,7 @@ spec fn is_binned_strip(new: Readout, readout: Readout, factors: Binning) -> Boo
 
 spec fn is_binned(
   new: Readout,
-  block: Binning,
+  new_binning: Binning,
   readout: Readout,
   current: Binning,
   factors: Binning,
@@ -90,16 +90,22 @@ spec fn is_binned(
   new.name == readout.name
     and new.keeps_directions(readout)
     and is_binned_strip(new, readout, factors)
-    and is_binned_axis(new.x_axis(block), readout.x_axis(current), factors.x)
-    and is_binned_axis(new.y_axis(block), readout.y_axis(current), factors.y)
+    and is_binned_axis(new.x_axis(new_binning), readout.x_axis(current), factors.x)
+    and is_binned_axis(new.y_axis(new_binning), readout.y_axis(current), factors.y)
 }
 
-fn bin_readout(readout: Readout, current: Binning, factors: Binning, block: Binning) -> Readout {
+// `new_binning` is the current one times the factors.
+fn bin_readout(
+  readout: Readout,
+  current: Binning,
+  factors: Binning,
+  new_binning: Binning,
+) -> Readout {
   proved require is_usable(readout, current)
-  proved require block.x == current.x * factors.x and block.y == current.y * factors.y
-  proved require is_even(readout.place, block)
-  claim is_usable(result, block) and result.place == readout.place
-  claim is_binned(result, block, readout, current, factors)
+  proved require new_binning.x == current.x * factors.x and new_binning.y == current.y * factors.y
+  proved require is_even(readout.place, new_binning)
+  claim is_usable(result, new_binning) and result.place == readout.place
+  claim is_binned(result, new_binning, readout, current, factors)
 
   (x, strip_x) = bin_axis(readout.x_axis(current), readout.strip?.x, factors.x)
   (y, strip_y) = bin_axis(readout.y_axis(current), readout.strip?.y, factors.y)

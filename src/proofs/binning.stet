@@ -7,7 +7,7 @@ spec fn touches_both(section: Section, grid: Section, factors: Binning, block: P
 }
 
 proof fn reaches_by_axes(readout: Readout, grid: Section, factors: Binning, block: Pixel) {
-  claim reaches(readout, grid, factors, block)
+  claim reaches_block(readout, grid, factors, block)
     == (touches_both(readout.data_section, grid, factors, block)
       or (readout.strip is some(strip) and touches_both(strip, grid, factors, block)))
 
@@ -32,7 +32,7 @@ proof fn reaches_at(readout: Readout, grid: Section, factors: Binning, block: Pi
   require owns(readout, raw)
   require goes_into(raw.x, grid.x, factors.x, block.x)
   require goes_into(raw.y, grid.y, factors.y, block.y)
-  claim reaches(readout, grid, factors, block)
+  claim reaches_block(readout, grid, factors, block)
 }
 
 proof fn same_blocks(span: Span, grid: Span, factor: Position) {
@@ -50,34 +50,37 @@ proof fn data_stays(new: Axis, axis: Axis, factor: Position, position: Position)
 
 proof fn stays_in_its_blocks(
   new: Readout,
-  size: Binning,
+  new_binning: Binning,
   readout: Readout,
   current: Binning,
   factors: Binning,
   grid: Section,
 ) {
-  require is_usable(new, size) and is_usable(readout, current)
-  require size.x == current.x * factors.x and size.y == current.y * factors.y
-  require is_binned(new, size, readout, current, factors) and is_lined_up(readout, grid, factors)
+  require is_usable(new, new_binning) and is_usable(readout, current)
+  require new_binning.x == current.x * factors.x and new_binning.y == current.y * factors.y
+  require is_binned(new, new_binning, readout, current, factors)
+    and is_lined_up(readout, grid, factors)
   claim every block: Pixel {
-    if owns(new, block) { reaches(readout, grid, factors, block) }
+    if owns(new, block) { reaches_block(readout, grid, factors, block) }
   } by {
     same_blocks(readout.data_section.x, grid.x, factors.x)
     same_blocks(readout.data_section.y, grid.y, factors.y)
     reaches_by_axes(readout, grid, factors, block)
     if new.data_section.has(block) {
-      data_stays(new.x_axis(size), readout.x_axis(current), factors.x, block.x)
-      data_stays(new.y_axis(size), readout.y_axis(current), factors.y, block.y)
+      data_stays(new.x_axis(new_binning), readout.x_axis(current), factors.x, block.x)
+      data_stays(new.y_axis(new_binning), readout.y_axis(current), factors.y, block.y)
     }
   }
 }
 
-proof fn even_on_grid(place: Span, region: Span, size: Position) {
-  require region.contains(place) and is_on_grid(place, region, size) and region.size() % size == 0
+proof fn even_on_detector_grid(place: Span, region: Span, size: Position) {
+  require region.contains(place)
+    and is_on_detector_grid(place, region, size)
+    and region.size() % size == 0
   claim place.size() % size == 0
 }
 
-proof fn combined_in(
+proof fn mixed_in_region(
   region: Region,
   a: Source,
   b: Source,
@@ -87,7 +90,7 @@ proof fn combined_in(
 ) {
   require a.is_true_of(layout) and b.is_true_of(layout) and a.name != b.name
   require layout.has_region(region) and region.section.has(a.pixel) and region.section.has(b.pixel)
-  require share_block(region.section.x, width, a.pixel.x, b.pixel.x)
-  require share_block(region.section.y, height, a.pixel.y, b.pixel.y)
-  claim are_combined(a, b, layout, width, height)
+  require share_detector_block(region.section.x, width, a.pixel.x, b.pixel.x)
+  require share_detector_block(region.section.y, height, a.pixel.y, b.pixel.y)
+  claim are_mixed_on_detector(a, b, layout, width, height)
 }
