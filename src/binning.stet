@@ -69,17 +69,16 @@ fn bin_layout(layout: Layout, factors: Binning, new_binning: Binning) -> Layout 
 // The factors apply to the pixels that the camera has now, which may be binned already.
 pub fn bin(camera: Camera, factors: Binning) -> Camera {
   spec before = camera.layout
-  spec width = before.binning.x * factors.x
-  spec height = before.binning.y * factors.y
+  spec size = block_size_after(before.binning, factors)
   claim succeeds
-    == (detector_takes_blocks(before, width, height)
+    == (detector_takes_blocks(before, size)
       and (not before.is_frame_shared or frame_takes_blocks(before.readouts, factors)))
 
   claim if succeeds {
     after = result.layout
     after.picture == before.picture
-      and after.binning.x == width
-      and after.binning.y == height
+      and after.binning.x == before.binning.x * factors.x
+      and after.binning.y == before.binning.y * factors.y
       and after.is_frame_shared == before.is_frame_shared
       and after.chips == before.chips
       and after.readouts.size == before.readouts.size
@@ -89,9 +88,9 @@ pub fn bin(camera: Camera, factors: Binning) -> Camera {
   }
 
   // A refusal gives a true reason.
-  claim if fails :mixes_readouts(a, b) { are_mixed_on_detector(a, b, before, width, height) }
+  claim if fails :mixes_readouts(a, b) { are_mixed_on_detector(a, b, before, size) }
   claim if fails :uneven(region, current, asked) {
-    current == before.binning and asked == factors and is_uneven(region, before, width, height)
+    current == before.binning and asked == factors and is_uneven(region, before, size)
   }
 
   claim if fails :off_frame_grid(first, other) {

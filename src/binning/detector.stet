@@ -6,19 +6,29 @@ part of binning
 // A detector pixel, and the name of the readout that covers it.
 pub data Source { name: Text, pixel: Pixel }
 
+// How many detector pixels a block spans. The code has that in `new_binning`, but the claims also
+// have to cover a size that's too large for a Binning to hold.
+spec data BlockSize { x: Int, y: Int }
+
+spec fn block_size(binning: Binning) -> BlockSize { BlockSize { x: binning.x, y: binning.y } }
+
+spec fn block_size_after(current: Binning, factors: Binning) -> BlockSize {
+  BlockSize { x: current.x * factors.x, y: current.y * factors.y }
+}
+
 spec fn share_detector_block(region: Span, size: Int, a: Int, b: Int) -> Bool {
   size >= 1 and (a - region.low()) / size == (b - region.low()) / size
 }
 
 // Some block of this size has one pixel from this place, and one from elsewhere in the region.
-spec fn splits_detector_block(place: Section, region: Section, width: Int, height: Int) -> Bool {
+spec fn splits_detector_block(place: Section, region: Section, size: BlockSize) -> Bool {
   opaque
   any a: Pixel, b: Pixel {
     place.has(a)
       and region.has(b)
       and not place.has(b)
-      and share_detector_block(region.x, width, a.x, b.x)
-      and share_detector_block(region.y, height, a.y, b.y)
+      and share_detector_block(region.x, size.x, a.x, b.x)
+      and share_detector_block(region.y, size.y, a.y, b.y)
   }
 }
 
@@ -54,7 +64,7 @@ fn split_end(place: Span, region: Span, size: Position) -> (Position, Position)?
 // Finds a pixel of the place and a neighbor outside it that would be combined.
 fn mixed_pair(place: Section, region: Section, new_binning: Binning) -> (Pixel, Pixel)? {
   proved require region.contains(place)
-  claim (result is not none) == splits_detector_block(place, region, new_binning.x, new_binning.y)
+  claim (result is not none) == splits_detector_block(place, region, block_size(new_binning))
   claim (result is none)
     == (is_on_detector_grid(place.x, region.x, new_binning.x)
       and is_on_detector_grid(place.y, region.y, new_binning.y))
@@ -96,65 +106,48 @@ fn is_even(section: Section, new_binning: Binning) -> Bool {
 }
 
 // The section divides into blocks of this size, and none of them has pixels from two readouts.
-spec fn region_takes_blocks(
-  section: Section,
-  readouts: [Readout],
-  width: Int,
-  height: Int,
-) -> Bool {
-  section.x.size() % width == 0 and section.y.size() % height == 0 and every readout in readouts {
-    if section.contains(readout.place) {
-      not splits_detector_block(readout.place, section, width, height)
-    }
+spec fn region_takes_blocks(section: Section, readouts: [Readout], size: BlockSize) -> Bool {
+  section.x.size() % size.x == 0 and section.y.size() % size.y == 0 and every readout in readouts {
+    if section.contains(readout.place) { not splits_detector_block(readout.place, section, size) }
   }
 }
 
-spec fn detector_takes_blocks(layout: Layout, width: Int, height: Int) -> Bool {
+spec fn detector_takes_blocks(layout: Layout, size: BlockSize) -> Bool {
   every region: Region {
-    if layout.has_region(region) {
-      region_takes_blocks(region.section, layout.readouts, width, height)
-    }
+    if layout.has_region(region) { region_takes_blocks(region.section, layout.readouts, size) }
   }
 }
 
 // The two pixels belong to different readouts, and are in one block.
-spec fn are_mixed_on_detector(
-  a: Source,
-  b: Source,
-  layout: Layout,
-  width: Int,
-  height: Int,
-) -> Bool {
+spec fn are_mixed_on_detector(a: Source, b: Source, layout: Layout, size: BlockSize) -> Bool {
   a.is_true_of(layout) and b.is_true_of(layout) and a.name != b.name and any region: Region {
     layout.has_region(region)
       and region.section.has(a.pixel)
       and region.section.has(b.pixel)
-      and share_detector_block(region.section.x, width, a.pixel.x, b.pixel.x)
-      and share_detector_block(region.section.y, height, a.pixel.y, b.pixel.y)
+      and share_detector_block(region.section.x, size.x, a.pixel.x, b.pixel.x)
+      and share_detector_block(region.section.y, size.y, a.pixel.y, b.pixel.y)
   }
 }
 
-spec fn is_uneven(region: Region, layout: Layout, width: Int, height: Int) -> Bool {
+spec fn is_uneven(region: Region, layout: Layout, size: BlockSize) -> Bool {
   layout.has_region(region)
-    and (region.section.x.size() % width != 0 or region.section.y.size() % height != 0)
+    and (region.section.x.size() % size.x != 0 or region.section.y.size() % size.y != 0)
 }
 
 // Refuses a binning that the detector can't take, and otherwise returns the new layout's binning.
 fn check_detector(camera: Camera, factors: Binning) -> Binning {
   spec before = camera.layout
-  spec width = before.binning.x * factors.x
-  spec height = before.binning.y * factors.y
-  claim succeeds == detector_takes_blocks(before, width, height)
+  spec size = block_size_after(before.binning, factors)
+  claim succeeds == detector_takes_blocks(before, size)
   claim if succeeds {
-    result.x == width
-      and result.y == height
+    block_size(result) == size
       and every readout in before.readouts { is_even(readout.place, result) }
   }
 
   claim if fails { fails :mixes_readouts(_, _) or fails :uneven(_, _, _) }
-  claim if fails :mixes_readouts(a, b) { are_mixed_on_detector(a, b, before, width, height) }
+  claim if fails :mixes_readouts(a, b) { are_mixed_on_detector(a, b, before, size) }
   claim if fails :uneven(region, current, asked) {
-    current == before.binning and asked == factors and is_uneven(region, before, width, height)
+    current == before.binning and asked == factors and is_uneven(region, before, size)
   }
 
   layout = camera.layout
@@ -185,7 +178,7 @@ fn check_detector(camera: Camera, factors: Binning) -> Binning {
 
     if mixed_pair(readout.place, home.section, new_binning) is some((inside, beyond)) {
       (a, b) = (source_of(camera, inside), source_of(camera, beyond))
-      proof mixed_in_region(home, a, b, layout, width, height)
+      proof mixed_in_region(home, a, b, layout, size)
       fail BinRefusal.mixes_readouts(a, b)
     }
   }

@@ -80,17 +80,10 @@ proof fn even_on_detector_grid(place: Span, region: Span, size: Position) {
   claim place.size() % size == 0
 }
 
-proof fn mixed_in_region(
-  region: Region,
-  a: Source,
-  b: Source,
-  layout: Layout,
-  width: Int,
-  height: Int,
-) {
+proof fn mixed_in_region(region: Region, a: Source, b: Source, layout: Layout, size: BlockSize) {
   require a.is_true_of(layout) and b.is_true_of(layout) and a.name != b.name
   require layout.has_region(region) and region.section.has(a.pixel) and region.section.has(b.pixel)
-  require share_detector_block(region.section.x, width, a.pixel.x, b.pixel.x)
-  require share_detector_block(region.section.y, height, a.pixel.y, b.pixel.y)
-  claim are_mixed_on_detector(a, b, layout, width, height)
+  require share_detector_block(region.section.x, size.x, a.pixel.x, b.pixel.x)
+  require share_detector_block(region.section.y, size.y, a.pixel.y, b.pixel.y)
+  claim are_mixed_on_detector(a, b, layout, size)
 }
