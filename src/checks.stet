@@ -171,8 +171,6 @@ pub fn Problem.message(self) -> Text {
     }
     :gap(at, none) => "gap: no readout covers {at}"
     :gap(at, some(chip)) => "gap: no readout covers {at} on chip {chip}"
-    :clash(Clash { earlier, earlier_part, later, later_part, at }) =>
-      "frame: the {earlier_part.word} of {earlier} and the {later_part.word} of {later} "
-        + "share raw {at}"
+    :clash(clash) => "frame: {clash.description()}"
   }
 }

@@ -68,3 +68,7 @@ pub fn clashes(readouts: [Readout]) -> List<Clash> {
 
   found
 }
+
+pub fn Clash.description(self) -> Text {
+  "the {@earlier_part.word} of {@earlier} and the {@later_part.word} of {@later} share raw {@at}"
+}

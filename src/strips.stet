@@ -313,9 +313,7 @@ pub fn WidthRefusal.message(self) -> Text {
     :past_last_column(name) =>
       "that width would take the strip of readout {name} past column {Int.max_value()}"
     :on_data(name, at) => "that width would give readout {name} both strip and data at raw {at}"
-    :clash(Clash { earlier, earlier_part, later, later_part, at }) =>
-      "that width would make the {earlier_part.word} of {earlier} "
-        + "and the {later_part.word} of {later} share raw {at}"
+    :clash(clash) => "that width would make {clash.description()}"
     :not_last(name) =>
       "that width can't be given to readout {name}, because its strip doesn't come last"
   }
