@@ -8,6 +8,8 @@ import ./frames { Clash, owns, share_raw_pixel }
 import ./layouts { Binning, Layout, Readout }
 import ./sections { Pixel, Position, Section, parse_position }
 
+part proofs/strips
+
 // It's read like one of a pixel's numbers.
 pub data Width { columns: Position }
 
@@ -59,7 +61,9 @@ spec fn would_clash(a: Readout, b: Readout, width: Position) -> Bool {
   any raw: Pixel { would_own(a, width, raw) and would_own(b, width, raw) }
 }
 
-spec fn has_room(binned: Layout, width: Position) -> Bool {
+// With this width, no strip passes the largest column, or overlaps its own data or, in a shared
+// frame, another readout.
+spec fn resized_strips_fit(binned: Layout, width: Position) -> Bool {
   every later in 0..binned.readouts.size {
     readout = binned.readouts[later]
     not would_pass_last_column(readout, width)
@@ -84,15 +88,19 @@ spec fn follows(other: Readout, strip: Section) -> Bool {
   }
 }
 
-spec fn may_have_width(readout: Readout, binned: Layout, width: Position) -> Bool {
+// The readout has no strip that the width would change, unless that strip comes last. A layout
+// can't say what a controller moves along with a strip's end, so nothing may follow a strip that's
+// changed.
+spec fn is_last_or_unchanged(readout: Readout, binned: Layout, width: Position) -> Bool {
   if readout.strip is some(strip) {
     strip.x.size() == width or comes_last(strip, readout, binned)
   }
 }
 
-spec fn takes_width(binned: Layout, width: Position) -> Bool {
-  has_room(binned, width)
-    and every readout in binned.readouts { may_have_width(readout, binned, width) }
+// This is the whole rule for a width.
+spec fn is_width_allowed(binned: Layout, width: Position) -> Bool {
+  resized_strips_fit(binned, width)
+    and every readout in binned.readouts { is_last_or_unchanged(readout, binned, width) }
 }
 
 spec fn WidthRefusal.is_true_of(self, binned: Layout, width: Position) -> Bool {
@@ -109,10 +117,12 @@ spec fn WidthRefusal.is_true_of(self, binned: Layout, width: Position) -> Bool {
         a.name == clash.earlier and b.name == clash.later and would_clash(a, b, width)
       }
     }
-    :not_last(name) => has_room(binned, width) and any first in 0..binned.readouts.size {
+    :not_last(name) => resized_strips_fit(binned, width) and any first in 0..binned.readouts.size {
       binned.readouts[first].name == name
-        and not may_have_width(binned.readouts[first], binned, width)
-        and every earlier in 0..first { may_have_width(binned.readouts[earlier], binned, width) }
+        and not is_last_or_unchanged(binned.readouts[first], binned, width)
+        and every earlier in 0..first {
+          is_last_or_unchanged(binned.readouts[earlier], binned, width)
+        }
     }
   }
 }
@@ -171,7 +181,7 @@ fn resize_strips(binned: Layout, originals: [Readout], width: Position) -> Layou
     binned.readouts[i].strip is none or originals[i].strip is not none
   }
 
-  claim succeeds == has_room(binned, width)
+  claim succeeds == resized_strips_fit(binned, width)
   claim if fails WidthRefusal(reason) { reason.is_true_of(binned, width) }
   claim if succeeds { forms_one_picture(result) and result.is_well_formed() }
   claim if succeeds { has_resized_strips(result, binned, originals, width) }
@@ -211,18 +221,6 @@ fn resize_strips(binned: Layout, originals: [Readout], width: Position) -> Layou
   Layout { ..binned, readouts }
 }
 
-proof fn clash_as_foreseen(
-  new_a: Readout,
-  new_b: Readout,
-  a: Readout,
-  b: Readout,
-  width: Position,
-) {
-  require every raw: Pixel { owns(new_a, raw) == would_own(a, width, raw) }
-  require every raw: Pixel { owns(new_b, raw) == would_own(b, width, raw) }
-  claim share_raw_pixel(new_a, new_b) == would_clash(a, b, width)
-}
-
 // Whether the section has a pixel in one of the strip's rows, at a higher column.
 fn reaches_past(section: Section, strip: Section) -> Bool {
   claim result == any raw: Pixel {
@@ -245,8 +243,8 @@ fn is_followed_by(strip: Section, other: Readout) -> Bool {
 // A layout can't say what a controller moves along with a strip's end, so nothing may follow a
 // strip that's changed.
 fn check_changed_strips_come_last(binned: Layout, width: Position) {
-  proved require has_room(binned, width)
-  claim succeeds == takes_width(binned, width)
+  proved require resized_strips_fit(binned, width)
+  claim succeeds == is_width_allowed(binned, width)
   claim if fails WidthRefusal(reason) { reason.is_true_of(binned, width) }
 
   for readout in binned.readouts {
@@ -261,7 +259,7 @@ fn check_changed_strips_come_last(binned: Layout, width: Position) {
 
 // Bins the camera, and then gives each strip that's left this many columns, from its lowest one up.
 pub fn bin_to_width(camera: Camera, factors: Binning, width: Position) -> Camera {
-  claim succeeds == (takes_width(binning.bin(camera, factors).layout, width) catch _ { false })
+  claim succeeds == (is_width_allowed(binning.bin(camera, factors).layout, width) catch _ { false })
   claim if succeeds {
     has_resized_strips(
       result.layout,
