@@ -174,6 +174,42 @@ fn with_width(binned: Readout, original: Readout, width: Position) -> Readout {
   Readout { ..binned, strip: resized }
 }
 
+// Whether the section has a pixel in one of the strip's rows, at a higher column.
+fn reaches_past(section: Section, strip: Section) -> Bool {
+  claim result == any raw: Pixel {
+    section.has(raw) and strip.y.has(raw.y) and raw.x > strip.x.high()
+  }
+
+  // If any pixel will do, this one will.
+  spec corner = Pixel { x: section.x.high(), y: max(section.y.low(), strip.y.low()) }
+  prove section.y.meets(strip.y) == (section.has(corner) and strip.y.has(corner.y))
+  section.x.high() > strip.x.high() and section.y.meets(strip.y)
+}
+
+fn is_followed_by(strip: Section, other: Readout) -> Bool {
+  claim result == follows(other, strip)
+
+  reaches_past(other.data_section, strip)
+    or (other.strip is some(theirs) and reaches_past(theirs, strip))
+}
+
+// Whether the width would change this readout's strip although it doesn't come last.
+fn is_changed_and_not_last(readout: Readout, binned: Layout, width: Position) -> Bool {
+  claim result == not is_last_or_unchanged(readout, binned, width)
+
+  strip = readout.strip else return false
+  if strip.x.size() == width { return false }
+  if strip.x.low() <= readout.data_section.x.high() { return true }
+
+  // `comes_last` leaves out the strip's own readout, but the search needn't. By now its data is
+  // known to be at lower columns, and a strip doesn't reach past itself.
+  prove not follows(readout, strip)
+  binned.is_frame_shared and binned.readouts.any(other => is_followed_by(strip, other))
+}
+
+// Every refusal of a width comes from here, in this order: the first strip that passes the largest
+// column or overlaps its own data, then a shared frame's first clash, and then the first strip that
+// would change and doesn't come last.
 fn resize_strips(binned: Layout, originals: [Readout], width: Position) -> Layout {
   proved require forms_one_picture(binned) and binned.is_well_formed()
   proved require originals.size == binned.readouts.size
@@ -181,7 +217,7 @@ fn resize_strips(binned: Layout, originals: [Readout], width: Position) -> Layou
     binned.readouts[i].strip is none or originals[i].strip is not none
   }
 
-  claim succeeds == resized_strips_fit(binned, width)
+  claim succeeds == is_width_allowed(binned, width)
   claim if fails WidthRefusal(reason) { reason.is_true_of(binned, width) }
   claim if succeeds { forms_one_picture(result) and result.is_well_formed() }
   claim if succeeds { has_resized_strips(result, binned, originals, width) }
@@ -218,43 +254,11 @@ fn resize_strips(binned: Layout, originals: [Readout], width: Position) -> Layou
     fail WidthRefusal.clash(clash)
   }
 
-  Layout { ..binned, readouts }
-}
-
-// Whether the section has a pixel in one of the strip's rows, at a higher column.
-fn reaches_past(section: Section, strip: Section) -> Bool {
-  claim result == any raw: Pixel {
-    section.has(raw) and strip.y.has(raw.y) and raw.x > strip.x.high()
-  }
-
-  // If any pixel will do, this one will.
-  spec corner = Pixel { x: section.x.high(), y: max(section.y.low(), strip.y.low()) }
-  prove section.y.meets(strip.y) == (section.has(corner) and strip.y.has(corner.y))
-  section.x.high() > strip.x.high() and section.y.meets(strip.y)
-}
-
-fn is_followed_by(strip: Section, other: Readout) -> Bool {
-  claim result == follows(other, strip)
-
-  reaches_past(other.data_section, strip)
-    or (other.strip is some(theirs) and reaches_past(theirs, strip))
-}
-
-// A layout can't say what a controller moves along with a strip's end, so nothing may follow a
-// strip that's changed.
-fn check_changed_strips_come_last(binned: Layout, width: Position) {
-  proved require resized_strips_fit(binned, width)
-  claim succeeds == is_width_allowed(binned, width)
-  claim if fails WidthRefusal(reason) { reason.is_true_of(binned, width) }
-
   for readout in binned.readouts {
-    strip = readout.strip else continue
-    if strip.x.size() == width { continue }
-    if strip.x.low() <= readout.data_section.x.high()
-        or (binned.is_frame_shared and binned.readouts.any(other => is_followed_by(strip, other))) {
-      fail WidthRefusal.not_last(readout.name)
-    }
+    if is_changed_and_not_last(readout, binned, width) { fail WidthRefusal.not_last(readout.name) }
   }
+
+  Layout { ..binned, readouts }
 }
 
 // Bins the camera, and then gives each strip that's left this many columns, from its lowest one up.
@@ -301,9 +305,7 @@ pub fn bin_to_width(camera: Camera, factors: Binning, width: Position) -> Camera
   }
 
   binned = binning.bin(camera, factors)
-  resized = resize_strips(binned.layout, camera.layout.readouts, width)
-  check_changed_strips_come_last(binned.layout, width)
-  cameras.from_sound(resized)
+  cameras.from_sound(resize_strips(binned.layout, camera.layout.readouts, width))
 }
 
 pub fn WidthRefusal.message(self) -> Text {
