@@ -26,27 +26,14 @@ fn first_word(text: Str) -> (Str, Str) {
   (word, trimmed[word.size..])
 }
 
-// Returns the name that begins a readout or a chip, and the rest of its line.
-fn read_name(text: Str, kind: Str, followed_by: Str) -> (Str, Str) {
-  (name, rest) = first_word(text)
-  if name.is_empty() or name.has('=') { fail mistake("a {kind} needs a name before {followed_by}") }
-  if name.char_list().any(c => c.is_unsafe_to_print()) {
-    fail mistake("a {kind}'s name can't have control characters")
-  }
-
-  (name, rest)
-}
-
-fn read_chip(text: Str) -> Chip {
-  (name, rest) = read_name(text, "chip", followed_by: "its section")
-  place = parse_section(rest)
+fn read_chip(name: Str, text: Str) -> Chip {
+  place = parse_section(text)
     else fail mistake("a chip needs just a name and a section, such as east [461:262,100:1]")
   Chip { name, place }
 }
 
-// Reads `NAME KEYWORD=[…] …`. It isn't split into words, since a section may have spaces in it.
-fn read_readout(text: Str) -> Readout {
-  (name, fields) = read_name(text, "readout", followed_by: "its sections")
+// Reads `KEYWORD=[…] …`. It isn't split into words, since a section may have spaces in it.
+fn read_readout(name: Str, fields: Str) -> Readout {
   var given = Map<Text, Section>(), rest = fields
   while not rest.is_blank() {
     (before, some(value)) = rest.cut('=') else fail mistake("expected KEYWORD=[x1:x2,y1:y2]")
@@ -73,14 +60,6 @@ spec fn can_be_seen(name: Str) -> Bool {
   every c in name.char_list() { not c.is_space() and not unicode.is_default_ignorable(c) }
 }
 
-fn invisible_in_name(name: Str, kind: Str, line: Int) -> Malformed? {
-  claim (result is none) == can_be_seen(name)
-
-  found = try name.char_list().first_where(c => c.is_space() or unicode.is_default_ignorable(c))
-  code = Int(found).hex(4).upper_ascii()
-  Malformed { line, message: "a {kind}'s name can't have the invisible character U+{code}" }
-}
-
 // What the lines so far have said.
 type Draft {
   picture: Section? = none,
@@ -88,7 +67,7 @@ type Draft {
   is_frame_shared: Bool = false,
   chips: Map<Text, Chip> = Map(),
   readouts: Map<Text, Readout> = Map(),
-  invisible: Malformed? = none,  // the first such name, which is only reported if nothing else is
+  invisible: Malformed? = none,  // the refusal that `read_name` holds back
 }
   claim every name, chip in @chips { chip.name == name }
   claim every name, readout in @readouts { readout.name == name }
@@ -98,6 +77,40 @@ type Draft {
   claim if @invisible is none {
     every name, _ in @readouts { can_be_seen(name) }
   }
+
+// What a line may give a name to.
+table Named | followed_by: Str {
+  chip      | "its section"
+  readout   | "its sections"
+}
+
+// Judges the name that begins a chip or a readout, and returns it and the rest of its line.
+fn Draft.read_name(edit self, text: Str, kind: Named, line: Int) -> (Str, Str) {
+  claim if succeeds {
+    (@invisible is none) == ((old @invisible) is none and can_be_seen(result.0))
+  }
+
+  (name, rest) = first_word(text)
+  if name.is_empty() or name.has('=') {
+    fail mistake("a {kind.name} needs a name before {kind.followed_by}")
+  }
+
+  characters = name.char_list()
+  if characters.any(c => c.is_unsafe_to_print()) {
+    fail mistake("a {kind.name}'s name can't have control characters")
+  }
+
+  // This refusal is held back until the whole file is read. A file with any other mistake, even on
+  // a later line, has to get that mistake's message, as it did before such names were refused.
+  unseen = characters.first_where(c => c.is_space() or unicode.is_default_ignorable(c))
+  if @invisible is none and unseen is some(c) {
+    code = Int(c).hex(4).upper_ascii()
+    message = "a {kind.name}'s name can't have the invisible character U+{code}"
+    @invisible = Malformed { line, message }
+  }
+
+  (name, rest)
+}
 
 // An editor may begin a new line at any of these, where a comment here would run on.
 fn is_other_line_break(c: Char) -> Bool {
@@ -126,19 +139,16 @@ fn Draft.add_line(edit self, line: Str, number: Int) {
       @is_frame_shared = true
     }
     "chip" => {
-      chip = read_chip(rest)
-      if @chips.has(chip.name) { fail mistake("two chips are named {chip.name}") }
-      if @invisible is none { @invisible = invisible_in_name(chip.name, "chip", number) }
-      @chips[chip.name] = chip
+      (name, section) = @read_name(rest, :chip, number)
+      chip = read_chip(name, section)
+      if @chips.has(name) { fail mistake("two chips are named {name}") }
+      @chips[name] = chip
     }
     "readout" => {
-      readout = read_readout(rest)
-      if @readouts.has(readout.name) { fail mistake("two readouts are named {readout.name}") }
-      if @invisible is none {
-        @invisible = invisible_in_name(readout.name, "readout", number)
-      }
-
-      @readouts[readout.name] = readout
+      (name, fields) = @read_name(rest, :readout, number)
+      readout = read_readout(name, fields)
+      if @readouts.has(name) { fail mistake("two readouts are named {name}") }
+      @readouts[name] = readout
     }
     else => fail mistake(
       "a line has to begin with picture, binning, chip or readout, or be `frame shared`"
