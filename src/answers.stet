@@ -64,15 +64,13 @@ pub fn to_raw(camera: Camera, pixel: Pixel) -> Text {
 
 // Without binning, give `to-raw` what `to-detector` printed, and it prints the name and the pixel
 // that you began with.
-pub fn line_returns_to_raw(camera: Camera, name: Str, raw: Pixel) -> Bool {
+pub proof fn raw_line_maps_back(camera: Camera, name: Str, raw: Pixel) {
   require camera.layout.binning.x == 1 and camera.layout.binning.y == 1
   require camera.layout.readouts.any(
     readout => readout.name == name and readout.data_section.has(raw)
   )
-  claim succeeds and result
-
-  pixel = Pixel.read(to_detector(camera, name, raw)) else return false
-  to_raw(camera, pixel) == "{name} {raw}"
+  claim Pixel.read(to_detector(camera, name, raw)) is some(pixel)
+    and to_raw(camera, pixel) == name.bytes + " " + raw.spelled()
 }
 
 pub fn to_chip(camera: Camera, pixel: Pixel) -> Text {
@@ -114,11 +112,9 @@ pub proof fn chip_lines_undo_each_other(camera: Camera, name: Str, own: Pixel, p
 }
 
 // A crop or a binning keeps the chips, so neither changes an answer, or whether there is one.
-pub fn chip_lines_agree(a: Camera, b: Camera, name: Str, pixel: Pixel) -> Bool {
+pub proof fn chip_lines_agree(a: Camera, b: Camera, name: Str, pixel: Pixel) {
   require a.layout.chips == b.layout.chips
-  claim result
-
-  (some(to_chip(a, pixel)) catch _ { none }) == (some(to_chip(b, pixel)) catch _ { none })
-    and (some(from_chip(a, name, pixel)) catch _ { none })
-      == (some(from_chip(b, name, pixel)) catch _ { none })
+  claim (some(to_chip(a, pixel)) catch _ { none }) == (some(to_chip(b, pixel)) catch _ { none })
+  claim (some(from_chip(a, name, pixel)) catch _ { none })
+    == (some(from_chip(b, name, pixel)) catch _ { none })
 }

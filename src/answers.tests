@@ -18,7 +18,10 @@ test "names that are nearly the same are told apart, there and back" {
     """)
   (name, place) = each(("ab", "1,1"), ("A", "4,1"), ("a", "5,2"))
   expect to_detector(camera, name, Pixel { x: 2, y: 1 }) == place
-  expect line_returns_to_raw(camera, name, Pixel { x: each(2, 3), y: each(1, 2) })
+
+  raw = Pixel { x: each(2, 3), y: each(1, 2) }
+  pixel = Pixel.read(to_detector(camera, name, raw)) else panic("it prints a pixel")
+  expect to_raw(camera, pixel) == "{name} {raw}"
 }
 
 test "a chip's pixel 1,1 is at the first number of each range, up to the largest number" {

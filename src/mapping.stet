@@ -96,25 +96,22 @@ pub fn to_raw(camera: Camera, pixel: Pixel) -> RawPixel {
 }
 
 // Every pixel of data maps to the detector and back to itself, from any pixel that it covers.
-pub fn returns_to_raw(camera: Camera, raw: RawPixel, pixel: Pixel) -> Bool {
+pub proof fn raw_pixel_maps_back(camera: Camera, raw: RawPixel, pixel: Pixel) {
   require raw.readout < camera.layout.readouts.size
   require camera.layout.readouts[raw.readout].data_section.has(raw.pixel)
-  claim succeeds and result
-
-  block = to_detector(camera, raw)
-  not block.has(pixel) or to_raw(camera, pixel) == raw
+  claim if to_detector(camera, raw).has(pixel) { to_raw(camera, pixel) == raw }
 }
 
 // Every pixel of the picture outside the dead space maps to a raw pixel that covers it, and no
 // other without binning.
-pub fn returns_to_detector(camera: Camera, pixel: Pixel) -> Bool {
+pub proof fn detector_pixel_maps_back(camera: Camera, pixel: Pixel) {
   require camera.layout.picture.has(pixel)
   require not camera.layout.is_mosaic() or camera.layout.chips.any(chip => chip.place.has(pixel))
-  claim succeeds and result
-
-  block = to_detector(camera, to_raw(camera, pixel))
-  block.has(pixel)
-    and (camera.layout.binning != unbinned or (block.x.size() == 1 and block.y.size() == 1))
+  claim to_detector(camera, to_raw(camera, pixel)).has(pixel)
+  claim if camera.layout.binning == unbinned {
+    block = to_detector(camera, to_raw(camera, pixel))
+    block.x.size() == 1 and block.y.size() == 1
+  }
 }
 
 pub fn find_chip(camera: Camera, name: Str) -> Size {
@@ -157,19 +154,15 @@ pub fn from_chip(camera: Camera, own: ChipPixel) -> Pixel {
 }
 
 // Every pixel of a chip maps to the detector and back to itself.
-pub fn returns_to_chip(camera: Camera, own: ChipPixel) -> Bool {
+pub proof fn to_chip_undoes_from_chip(camera: Camera, own: ChipPixel) {
   require own.chip < camera.layout.chips.size
-  claim if from_chip(camera, own) returns _ { succeeds and result }
-
-  to_chip(camera, from_chip(camera, own)) == own
+  claim if from_chip(camera, own) returns pixel { to_chip(camera, pixel) == own }
 }
 
 // Every detector pixel that's on a chip maps to it and back to itself.
-pub fn returns_from_chip(camera: Camera, pixel: Pixel) -> Bool {
+pub proof fn from_chip_undoes_to_chip(camera: Camera, pixel: Pixel) {
   require camera.layout.chips.any(chip => chip.place.has(pixel))
-  claim succeeds and result
-
-  from_chip(camera, to_chip(camera, pixel)) == pixel
+  claim from_chip(camera, to_chip(camera, pixel)) == pixel
 }
 
 pub fn Unmapped.message(self) -> Text {
