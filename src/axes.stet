@@ -1,4 +1,5 @@
-// One readout along one axis. The two axes are independent, so all the arithmetic is done here.
+// One readout along one axis, and how its raw positions map to the detector's and back. The two
+// axes are independent, so cropping and binning also work on one at a time, in their own modules.
 
 import ./sections { Position, Span }
 

@@ -1,4 +1,9 @@
-// Why readouts that share no block of a frame's grid share no raw pixel once they're binned.
+// The lemmas for binning, in this order:
+// - In a shared frame, the blocks that a readout reaches can be found one axis at a time.
+// - A binned readout stays in those blocks, so readouts that share no block share no raw pixel once
+//   they're binned.
+// - On the detector, a place that's on the grid of an even region divides evenly too, and two
+//   readouts' pixels in one of a region's blocks are a true reason to refuse.
 
 part of binning
 

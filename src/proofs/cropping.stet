@@ -1,5 +1,8 @@
-// Why the remainders in `splits_pixel` find exactly the windows that split a raw pixel, and why any
-// other window leaves the data in place.
+// The lemmas for cropping, in this order:
+// - The remainders in `splits_pixel` find exactly the windows that split a raw pixel.
+// - Any other window leaves the data in place, and each raw position that's kept shows part of it.
+// - Readouts that are apart in a shared frame stay apart when it closes up.
+// - The readouts that are kept form one picture of the window once they're cropped.
 
 part of cropping
 

@@ -1,4 +1,5 @@
-// Why a binary search of the runs gives the same counts as going through the positions one by one.
+// Why a binary search of the runs gives the same counts as going through the positions one by one,
+// and what those counts say about where a span moves.
 
 part of skips
 
