@@ -3,13 +3,14 @@ import ./binning
 import ./cropping
 import ./layouts { Binning, Readout }
 import ./mapping { RawPixel }
+import ./models { Ways, expect_ways, range_text }
 import ./sections { Pixel, Section, Span }
 import ./strips
 
 // What a raw column or row holds: the light of some detector positions, part of a strip, or
 // neither.
 type Line { light: List<Int> = [], is_strip: Bool = false }
-type RawImage { name: Text, columns: List<Line>, rows: List<Line>, chip: Chip }
+type RawImage { name: Text, columns: List<Line>, rows: List<Line>, plan: ReadoutPlan }
 
 type Length = Int where 1 <= it <= 3
 type Margin = Int where 0 <= it <= 3
@@ -22,11 +23,11 @@ type Wiring { prescan: Scan, overscan: Scan, is_data_backward: Bool, is_place_ba
 type Inset = Int where 0 <= it <= 20
 type Reach { low: Inset, high: Inset, is_backward: Bool }
 
-// A chip has no strip if there's no prescan or overscan on that side of its data.
+// A readout has no strip if there's no prescan or overscan on that side of its data.
 type Side = left | right | below | above
 type Strip { side: Side, across: Reach, up: Reach }
 
-type Chip { across: Wiring, up: Wiring, strip: Strip }
+type ReadoutPlan { across: Wiring, up: Wiring, strip: Strip }
 type Width = Int where 1 <= it <= 8
 
 type Step =
@@ -34,17 +35,13 @@ type Step =
   | bin(Length, Length)
   | bin_to_width(Length, Length, Width)
 
-fn range_text(low: Int, high: Int, is_backward: Bool) -> Text {
-  if is_backward { "{high}:{low}" } else { "{low}:{high}" }
-}
-
 // Returns the data's range, the place's range and the raw lines.
 fn wire(wiring: Wiring, before: Int, size: Int) -> (Text, Text, List<Line>) {
   var lit = List.filled_by(size, i => Line { light: [before + i + 1] })
   if wiring.is_data_backward != wiring.is_place_backward { lit.reverse() }
   (
-    range_text(wiring.prescan + 1, wiring.prescan + size, wiring.is_data_backward),
-    range_text(before + 1, before + size, wiring.is_place_backward),
+    range_text(wiring.prescan, size, wiring.is_data_backward),
+    range_text(before, size, wiring.is_place_backward),
     List.filled(wiring.prescan, Line {}) + lit + List.filled(wiring.overscan, Line {}),
   )
 }
@@ -55,31 +52,31 @@ fn mark_strip(edit lines: List<Line>, start: Int, end: Int, reach: Reach) -> Tex
   low = start + reach.low % (end - start)
   high = end - reach.high % (end - low)
   for at in low..high { lines[at].is_strip = true }
-  range_text(low + 1, high, reach.is_backward)
+  range_text(low, high - low, reach.is_backward)
 }
 
 fn add_strip(edit image: RawImage) -> Text? {
-  chip = image.chip
+  plan = image.plan
   (width, height) = (image.columns.size, image.rows.size)
-  (left, right, bottom, top) = match chip.strip.side {
-    :left => (0, chip.across.prescan, 0, height)
-    :right => (width - chip.across.overscan, width, 0, height)
-    :below => (0, width, 0, chip.up.prescan)
-    :above => (0, width, height - chip.up.overscan, height)
+  (left, right, bottom, top) = match plan.strip.side {
+    :left => (0, plan.across.prescan, 0, height)
+    :right => (width - plan.across.overscan, width, 0, height)
+    :below => (0, width, 0, plan.up.prescan)
+    :above => (0, width, height - plan.up.overscan, height)
   }
 
-  x = try mark_strip(edit image.columns, left, right, chip.strip.across)
-  y = try mark_strip(edit image.rows, bottom, top, chip.strip.up)
+  x = try mark_strip(edit image.columns, left, right, plan.strip.across)
+  y = try mark_strip(edit image.rows, bottom, top, plan.strip.up)
   "[{x},{y}]"
 }
 
-// Four chips, two by two.
-fn build(chips: [Chip; 4], widths: [Int; 2], heights: [Int; 2]) -> (Text, List<RawImage>) {
+// Four readouts, two by two.
+fn build(plans: [ReadoutPlan; 4], widths: [Int; 2], heights: [Int; 2]) -> (Text, List<RawImage>) {
   var text = "", images = List<RawImage>()
-  for i, chip in chips {
-    (data_x, place_x, columns) = wire(chip.across, i % 2 * widths[0], widths[i % 2])
-    (data_y, place_y, rows) = wire(chip.up, i / 2 * heights[0], heights[i / 2])
-    var image = RawImage { name: "r{i}", columns, rows, chip }
+  for i, plan in plans {
+    (data_x, place_x, columns) = wire(plan.across, i % 2 * widths[0], widths[i % 2])
+    (data_y, place_y, rows) = wire(plan.up, i / 2 * heights[0], heights[i / 2])
+    var image = RawImage { name: "r{i}", columns, rows, plan }
     text.add("readout r{i} DATASEC=[{data_x},{data_y}] DETSEC=[{place_x},{place_y}]")
     if add_strip(edit image) is some(strip) { text.add(" BIASSEC={strip}") }
     text.add("\n")
@@ -152,7 +149,7 @@ fn model_bin_to_width(images: [RawImage], x: Int, y: Int, width: Int) -> List<Ra
     if is_changed and image.columns[low..].any(is_lit) { return none }
     image.columns.grow_to(low + width, Line {})
     for at in 0..image.columns.size { image.columns[at].is_strip = low <= at < low + width }
-    if was.columns.count(line => line.is_strip) == 1 { image.chip.strip.across.is_backward = false }
+    if was.columns.count(line => line.is_strip) == 1 { image.plan.strip.across.is_backward = false }
   }
 
   binned
@@ -169,7 +166,7 @@ fn expect_same(written: Str, images: [RawImage]) {
   camera = assemble(layouts.parse(written))
   expect camera.layout.readouts.map(readout => readout.name) == images.map(image => image.name)
   for readout, image in images {
-    expect_directions(camera.layout.readouts[readout], image.chip)
+    expect_directions(camera.layout.readouts[readout], image.plan)
 
     // One line more on each axis shows that no section runs past the raw image.
     for x, column in image.columns + [Line {}] {
@@ -180,20 +177,17 @@ fn expect_same(written: Str, images: [RawImage]) {
   }
 }
 
-fn expect_directions(readout: Readout, chip: Chip) {
-  expect_direction(readout.data_section.x, chip.across.is_data_backward)
-  expect_direction(readout.data_section.y, chip.up.is_data_backward)
-  expect_direction(readout.place.x, chip.across.is_place_backward)
-  expect_direction(readout.place.y, chip.up.is_place_backward)
-  if readout.strip is some(strip) {
-    expect_direction(strip.x, chip.strip.across.is_backward)
-    expect_direction(strip.y, chip.strip.up.is_backward)
-  }
-}
+fn expect_directions(readout: Readout, plan: ReadoutPlan) {
+  ReadoutPlan { across, up, strip } = plan
+  expect_ways(readout.data_section, Ways {
+    across: across.is_data_backward,
+    up: up.is_data_backward,
+  })
 
-// A range of one pixel has no direction.
-fn expect_direction(span: Span, is_backward: Bool) {
-  expect if is_backward { span.first >= span.last } else { span.first <= span.last }
+  expect_ways(readout.place, Ways { across: across.is_place_backward, up: up.is_place_backward })
+  if readout.strip is some(section) {
+    expect_ways(section, Ways { across: strip.across.is_backward, up: strip.up.is_backward })
+  }
 }
 
 fn expect_pixel(camera: Camera, raw: RawPixel, column: Line, row: Line) {
@@ -219,7 +213,7 @@ fn trimmed(span: Span, low: Int, high: Int) -> Span {
 }
 
 test "any crops and binnings agree with doing them to every pixel" (
-  chips: [Chip; 4],
+  plans: [ReadoutPlan; 4],
   sizes: [Length; 4],
   scale: Length,
   steps: [Step],
@@ -228,7 +222,7 @@ test "any crops and binnings agree with doing them to every pixel" (
 
   // A common scale lets more binnings succeed.
   (text, start) =
-    build(chips, [sizes[0] * scale, sizes[1] * scale], [sizes[2] * scale, sizes[3] * scale])
+    build(plans, [sizes[0] * scale, sizes[1] * scale], [sizes[2] * scale, sizes[3] * scale])
   var camera = assemble(layouts.parse(text)), images = start
   expect_same(text, images)
   for step in steps {

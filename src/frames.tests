@@ -4,6 +4,7 @@ import ./binning
 import ./cameras { Camera }
 import ./cropping
 import ./layouts { Binning }
+import ./models { Ways, expect_ways }
 import ./sections { Span }
 import ./strips
 
@@ -16,12 +17,20 @@ type Factor = Int where 1 <= it <= 3
 type Margin = Int where 0 <= it <= 3
 type Offset = Int where 0 <= it <= 7
 
-type Ways { across: Bool, up: Bool }  // whether each range runs backward
 type Strip { x: Offset, y: Offset, width: Offset, height: Offset, ways: Ways }
 
 // The data is a whole number of steps from the frame's margin, unless it's nudged.
 type Nudge = right | up
-type Chip { x: Margin, y: Margin, nudge: Nudge?, data_ways: Ways, place_ways: Ways, strip: Strip? }
+
+type ReadoutPlan {
+  x: Margin,
+  y: Margin,
+  nudge: Nudge?,
+  data_ways: Ways,
+  place_ways: Ways,
+  strip: Strip?,
+}
+
 type Width = Int where 1 <= it <= 6
 
 type Step =
@@ -57,10 +66,15 @@ fn slid(patch: Patch, frame: Frame, step: Int) -> Patch {
   free
 }
 
-// Four chips, two by two on the detector, and anywhere in the frame.
-fn build(chips: [Chip; 4], sizes: [Length; 4], scale: Int, margins: [Margin; 2]) -> (Text, Frame) {
+// Four readouts, two by two on the detector, and anywhere in the frame.
+fn build(
+  plans: [ReadoutPlan; 4],
+  sizes: [Length; 4],
+  scale: Int,
+  margins: [Margin; 2],
+) -> (Text, Frame) {
   var text = "frame shared\n", frame = Frame()
-  for i, chip in chips {
+  for i, plan in plans {
     owner = "r{i}"
     place = Patch {
       x: i % 2 * sizes[0] * scale,
@@ -69,16 +83,16 @@ fn build(chips: [Chip; 4], sizes: [Length; 4], scale: Int, margins: [Margin; 2])
       height: sizes[2 + i / 2] * scale,
     }
 
-    x = margins[0] + chip.x * scale + Int(chip.nudge == :right)
-    y = margins[1] + chip.y * scale + Int(chip.nudge == :up)
+    x = margins[0] + plan.x * scale + Int(plan.nudge == :right)
+    y = margins[1] + plan.y * scale + Int(plan.nudge == :up)
     lit = slid(Patch { ..place, x, y }, frame, scale)
-    for index, raw in lit.pixels(chip.data_ways) {
-      frame[raw] = Cell { owner, light: [place.pixel(chip.place_ways, index)] }
+    for index, raw in lit.pixels(plan.data_ways) {
+      frame[raw] = Cell { owner, light: [place.pixel(plan.place_ways, index)] }
     }
 
-    text.add("readout {owner} DATASEC={lit.string(chip.data_ways)}")
-    text.add(" DETSEC={place.string(chip.place_ways)}")
-    if chip.strip is some(strip) {
+    text.add("readout {owner} DATASEC={lit.string(plan.data_ways)}")
+    text.add(" DETSEC={place.string(plan.place_ways)}")
+    if plan.strip is some(strip) {
       wanted = Patch { x: strip.x, y: strip.y, width: strip.width + 1, height: strip.height + 1 }
       dark = slid(wanted, frame, 1)
       for raw in dark.pixels(strip.ways) { frame[raw] = Cell { owner, light: [] } }
@@ -184,10 +198,10 @@ fn model_width(frame: Frame, width: Int) -> Frame? {
 }
 
 // A strip of one column runs forward once it's given a width.
-fn turn_thin_strips(edit chips: [Chip; 4], frame: Frame) {
+fn turn_thin_strips(edit plans: [ReadoutPlan; 4], frame: Frame) {
   for i in 0..4 {
     if strip_columns(frame, "r{i}").size != 1 { continue }
-    if edit chips[i].strip is some(strip) { strip.ways.across = false }
+    if edit plans[i].strip is some(strip) { strip.ways.across = false }
   }
 }
 
@@ -222,22 +236,16 @@ fn described(camera: Camera) -> Frame {
   frame
 }
 
-// A range of one pixel has no direction.
-fn expect_ways(section: Section, ways: Ways) {
-  expect section.x.first == section.x.last or (section.x.first > section.x.last) == ways.across
-  expect section.y.first == section.y.last or (section.y.first > section.y.last) == ways.up
-}
-
 // Goes by the written text, since that's what a user gets.
-fn expect_same(written: Str, frame: Frame, chips: [Chip; 4]) {
+fn expect_same(written: Str, frame: Frame, plans: [ReadoutPlan; 4]) {
   camera = cameras.assemble(layouts.parse(written))
   expect camera.layout.is_frame_shared and described(camera) == frame
   expect camera.layout.readouts.map(readout => readout.name).is_sorted()
   for readout in camera.layout.readouts {
-    chip = chips[readout.name[1] - '0']
-    expect_ways(readout.data_section, chip.data_ways)
-    expect_ways(readout.place, chip.place_ways)
-    if readout.strip is some(strip) and chip.strip is some(was) { expect_ways(strip, was.ways) }
+    plan = plans[readout.name[1] - '0']
+    expect_ways(readout.data_section, plan.data_ways)
+    expect_ways(readout.place, plan.place_ways)
+    if readout.strip is some(strip) and plan.strip is some(was) { expect_ways(strip, was.ways) }
   }
 }
 
@@ -247,7 +255,7 @@ fn trimmed(span: Span, low: Int, high: Int) -> Span {
 }
 
 test "any crops and binnings of a shared frame agree with doing them to every pixel" (
-  chips: [Chip; 4],
+  plans: [ReadoutPlan; 4],
   sizes: [Length; 4],
   scale: Factor,
   margins: [Margin; 2],
@@ -256,9 +264,9 @@ test "any crops and binnings of a shared frame agree with doing them to every pi
   set_time_limit(120s)
 
   // A common scale lets more binnings succeed.
-  (text, start) = build(chips, sizes, scale, margins)
-  var camera = cameras.assemble(layouts.parse(text)), frame = start, turned = chips
-  expect_same(text, frame, chips)
+  (text, start) = build(plans, sizes, scale, margins)
+  var camera = cameras.assemble(layouts.parse(text)), frame = start, turned = plans
+  expect_same(text, frame, plans)
   for step in steps {
     var exposure: Camera? = none, expected: Frame? = none
     match step {

@@ -5,6 +5,7 @@ import ./binning { BinRefusal }
 import ./cameras { Camera }
 import ./cropping { CropRefusal }
 import ./layouts { Binning }
+import ./models { range_text }
 import ./sections { Pixel, Section, Span }
 
 type Length = Int where 1 <= it <= 2
@@ -14,7 +15,7 @@ type Inset = Int where 0 <= it <= 7
 
 // A chip along one axis: the dead space before it, and how many readouts of what size divide it.
 type Cut { dead: Margin, count: Length, size: Length, is_flipped: Bool }
-type Plan { across: Cut, up: Cut }
+type ChipPlan { across: Cut, up: Cut }
 type Step = crop(left: Inset, right: Inset, bottom: Inset, top: Inset) | bin(Factor, Factor)
 
 // A pixel of a chip, and the lowest detector pixel that it's combined with.
@@ -22,15 +23,11 @@ type Spot { chip: Text, own: Pixel, readout: Text, block: Pixel }
 type Model { spots: Map<Pixel, Spot>, picture: Section, binning: Binning }
 type Refusal = no_chip | split | mixed | uneven(chip: Text)
 
-fn range_text(before: Int, size: Int, is_flipped: Bool) -> Text {
-  if is_flipped { "{before + size}:{before + 1}" } else { "{before + 1}:{before + size}" }
-}
-
 // Three chips from left to right, listed from right to left. Their readouts' data lies along the
 // raw image's diagonal, so it can be one frame.
-fn build(plans: [Plan; 3], scale: Int) -> (Text, Model) {
+fn build(plans: [ChipPlan; 3], scale: Int) -> (Text, Model) {
   var text = "", spots = Map<Pixel, Spot>(), right = 0, top = 0, raw_x = 0, raw_y = 0
-  for i, Plan { across, up } in plans {
+  for i, ChipPlan { across, up } in plans {
     (width, height) = (across.size * scale, up.size * scale)
     (columns, rows) = (width * across.count, height * up.count)
     (left, bottom) = (right + across.dead, up.dead)
@@ -182,7 +179,7 @@ fn try_bin(edit camera: Camera, factors: Binning) -> Refusal? {
 }
 
 test "any crops and binnings of a mosaic agree with doing them to every pixel" (
-  plans: [Plan; 3],
+  plans: [ChipPlan; 3],
   scale: Factor,
   is_frame_shared: Bool,
   steps: [Step; 4],
