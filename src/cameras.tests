@@ -1,11 +1,8 @@
 // Compares the strings with a model that keeps every raw pixel, and crops and bins those by hand.
-import ./binning
-import ./cropping
-import ./layouts { Binning, Readout }
+import ./layouts { Readout }
 import ./mapping { RawPixel }
-import ./models { Ways, expect_ways, range_text }
-import ./sections { Pixel, Section, Span }
-import ./strips
+import ./models { Model, Outcome, Request, Step, Ways, expect_agreement, expect_ways, range_text }
+import ./sections { Pixel, Section }
 
 // What a raw column or row holds: the light of some detector positions, part of a strip, or
 // neither.
@@ -13,7 +10,6 @@ type Line { light: List<Int> = [], is_strip: Bool = false }
 type RawImage { name: Text, columns: List<Line>, rows: List<Line>, plan: ReadoutPlan }
 
 type Length = Int where 1 <= it <= 3
-type Margin = Int where 0 <= it <= 3
 
 // Two of the largest blocks fit, so a strip can keep a direction.
 type Scan = Int where 0 <= it <= 6
@@ -28,12 +24,6 @@ type Side = left | right | below | above
 type Strip { side: Side, across: Reach, up: Reach }
 
 type ReadoutPlan { across: Wiring, up: Wiring, strip: Strip }
-type Width = Int where 1 <= it <= 8
-
-type Step =
-  | crop(left: Margin, right: Margin, bottom: Margin, top: Margin)
-  | bin(Length, Length)
-  | bin_to_width(Length, Length, Width)
 
 // Returns the data's range, the place's range and the raw lines.
 fn wire(wiring: Wiring, before: Int, size: Int) -> (Text, Text, List<Line>) {
@@ -161,22 +151,6 @@ fn model_lost_strips(before: [RawImage], after: [RawImage]) -> List<Text> {
     .map(was => was.name)
 }
 
-// Goes by the written text, since that's what a user gets.
-fn expect_same(written: Str, images: [RawImage]) {
-  camera = assemble(layouts.parse(written))
-  expect camera.layout.readouts.map(readout => readout.name) == images.map(image => image.name)
-  for readout, image in images {
-    expect_directions(camera.layout.readouts[readout], image.plan)
-
-    // One line more on each axis shows that no section runs past the raw image.
-    for x, column in image.columns + [Line {}] {
-      for y, row in image.rows + [Line {}] {
-        expect_pixel(camera, RawPixel { readout, pixel: Pixel { x: x + 1, y: y + 1 } }, column, row)
-      }
-    }
-  }
-}
-
 fn expect_directions(readout: Readout, plan: ReadoutPlan) {
   ReadoutPlan { across, up, strip } = plan
   expect_ways(readout.data_section, Ways {
@@ -204,11 +178,37 @@ fn expect_pixel(camera: Camera, raw: RawPixel, column: Line, row: Line) {
   }
 }
 
-fn trimmed(span: Span, low: Int, high: Int) -> Span {
-  if low + high < span.size() {
-    Span { first: span.first + low, last: span.last - high }
-  } else {
-    span
+type CameraModel { images: List<RawImage> }
+
+CameraModel is Model {
+  fn follow(edit self, request: Request, outcome: Outcome) {
+    expected = match request {
+      :crop(window) => model_crop(@images, window)
+      :bin(factors) => model_bin(@images, factors.x, factors.y)
+      :bin_to_width(factors, width) => model_bin_to_width(@images, factors.x, factors.y, width)
+    }
+
+    if expected is some(images) {
+      expect outcome == :accepted(model_lost_strips(@images, images))
+      @images = images
+    } else {
+      expect outcome is not :accepted(_)
+    }
+  }
+
+  fn expect_same(self, camera: Camera) {
+    expect camera.layout.readouts.map(readout => readout.name) == @images.map(image => image.name)
+    for readout, image in @images {
+      expect_directions(camera.layout.readouts[readout], image.plan)
+
+      // One line more on each axis shows that no section runs past the raw image.
+      for x, column in image.columns + [Line {}] {
+        for y, row in image.rows + [Line {}] {
+          raw = RawPixel { readout, pixel: Pixel { x: x + 1, y: y + 1 } }
+          expect_pixel(camera, raw, column, row)
+        }
+      }
+    }
   }
 }
 
@@ -216,40 +216,12 @@ test "any crops and binnings agree with doing them to every pixel" (
   plans: [ReadoutPlan; 4],
   sizes: [Length; 4],
   scale: Length,
-  steps: [Step],
+  steps: [Step<3>],
 ) {
   set_time_limit(120s)
 
   // A common scale lets more binnings succeed.
-  (text, start) =
+  (text, images) =
     build(plans, [sizes[0] * scale, sizes[1] * scale], [sizes[2] * scale, sizes[3] * scale])
-  var camera = assemble(layouts.parse(text)), images = start
-  expect_same(text, images)
-  for step in steps {
-    var exposure: Camera? = none, expected: List<RawImage>? = none
-    match step {
-      :crop(left, right, bottom, top) => {
-        picture = camera.layout.picture
-        window = Section { x: trimmed(picture.x, left, right), y: trimmed(picture.y, bottom, top) }
-        exposure = some(cropping.crop(camera, window)) catch _ { none }
-        expected = model_crop(images, window)
-      }
-      :bin(x, y) => {
-        exposure = some(binning.bin(camera, Binning { x, y })) catch _ { none }
-        expected = model_bin(images, x, y)
-      }
-      :bin_to_width(x, y, width) => {
-        exposure = some(strips.bin_to_width(camera, Binning { x, y }, width)) catch _ { none }
-        expected = model_bin_to_width(images, x, y, width)
-      }
-    }
-
-    expect (exposure is none) == (expected is none)
-    next = exposure else continue
-    next_images = expected else continue
-    expect next.lost_strips(camera) == model_lost_strips(images, next_images)
-    camera = next
-    images = next_images
-    expect_same(camera.layout.written(), images)
-  }
+  expect_agreement(text, CameraModel { images }, steps)
 }

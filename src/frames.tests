@@ -1,19 +1,15 @@
 // Compares a shared frame's strings with a model that keeps every raw pixel of the one frame, and
 // crops and bins those by hand.
-import ./binning
 import ./cameras { Camera }
-import ./cropping
-import ./layouts { Binning }
-import ./models { Ways, expect_ways }
+import ./models { Model, Outcome, Request, Step, Ways, expect_agreement, expect_ways }
 import ./sections { Span }
-import ./strips
 
 // A raw pixel of data has the light of some detector pixels, and one of a strip has none.
 type Cell { owner: Text, light: List<(Int, Int)> }
 type Frame = Map<(Int, Int), Cell>
 
 type Length = Int where 1 <= it <= 2
-type Factor = Int where 1 <= it <= 3
+type Scale = Int where 1 <= it <= 3
 type Margin = Int where 0 <= it <= 3
 type Offset = Int where 0 <= it <= 7
 
@@ -30,13 +26,6 @@ type ReadoutPlan {
   place_ways: Ways,
   strip: Strip?,
 }
-
-type Width = Int where 1 <= it <= 6
-
-type Step =
-  | crop(left: Margin, right: Margin, bottom: Margin, top: Margin)
-  | bin(Factor, Factor)
-  | bin_to_width(Factor, Factor, Width)
 
 // A rectangle, by how many columns and rows come before it.
 type Patch { x: Int, y: Int, width: Int, height: Int }
@@ -236,60 +225,49 @@ fn described(camera: Camera) -> Frame {
   frame
 }
 
-// Goes by the written text, since that's what a user gets.
-fn expect_same(written: Str, frame: Frame, plans: [ReadoutPlan; 4]) {
-  camera = cameras.assemble(layouts.parse(written))
-  expect camera.layout.is_frame_shared and described(camera) == frame
-  expect camera.layout.readouts.map(readout => readout.name).is_sorted()
-  for readout in camera.layout.readouts {
-    plan = plans[readout.name[1] - '0']
-    expect_ways(readout.data_section, plan.data_ways)
-    expect_ways(readout.place, plan.place_ways)
-    if readout.strip is some(strip) and plan.strip is some(was) { expect_ways(strip, was.ways) }
-  }
-}
+// The plans are kept for the directions of their ranges.
+type FrameModel { frame: Frame, plans: [ReadoutPlan; 4] }
 
-fn trimmed(span: Span, low: Int, high: Int) -> Span {
-  if low + high >= span.size() { return span }
-  Span { first: span.first + low, last: span.last - high }
+FrameModel is Model {
+  fn follow(edit self, request: Request, outcome: Outcome) {
+    expected = match request {
+      :crop(window) => model_crop(@frame, window)
+      :bin(factors) => model_bin(@frame, factors.x, factors.y)
+      :bin_to_width(factors, width) => if model_bin(@frame, factors.x, factors.y) is some(binned) {
+        model_width(binned, width)
+      } else {
+        none
+      }
+    }
+
+    expect (outcome is :accepted(_)) == (expected is not none)
+    frame = expected else return
+    if request is :bin_to_width(_, _) { turn_thin_strips(edit @plans, @frame) }
+    @frame = frame
+  }
+
+  fn expect_same(self, camera: Camera) {
+    expect camera.layout.is_frame_shared and described(camera) == @frame
+    expect camera.layout.readouts.map(readout => readout.name).is_sorted()
+    for readout in camera.layout.readouts {
+      plan = @plans[readout.name[1] - '0']
+      expect_ways(readout.data_section, plan.data_ways)
+      expect_ways(readout.place, plan.place_ways)
+      if readout.strip is some(strip) and plan.strip is some(was) { expect_ways(strip, was.ways) }
+    }
+  }
 }
 
 test "any crops and binnings of a shared frame agree with doing them to every pixel" (
   plans: [ReadoutPlan; 4],
   sizes: [Length; 4],
-  scale: Factor,
+  scale: Scale,
   margins: [Margin; 2],
-  steps: [Step; 4],
+  steps: [Step<3>; 4],
 ) {
   set_time_limit(120s)
 
   // A common scale lets more binnings succeed.
-  (text, start) = build(plans, sizes, scale, margins)
-  var camera = cameras.assemble(layouts.parse(text)), frame = start, turned = plans
-  expect_same(text, frame, plans)
-  for step in steps {
-    var exposure: Camera? = none, expected: Frame? = none
-    match step {
-      :crop(left, right, bottom, top) => {
-        picture = camera.layout.picture
-        window = Section { x: trimmed(picture.x, left, right), y: trimmed(picture.y, bottom, top) }
-        exposure = some(cropping.crop(camera, window)) catch _ { none }
-        expected = model_crop(frame, window)
-      }
-      :bin(x, y) => {
-        exposure = some(binning.bin(camera, Binning { x, y })) catch _ { none }
-        expected = model_bin(frame, x, y)
-      }
-      :bin_to_width(x, y, width) => {
-        exposure = some(strips.bin_to_width(camera, Binning { x, y }, width)) catch _ { none }
-        if model_bin(frame, x, y) is some(binned) { expected = model_width(binned, width) }
-        if expected is not none { turn_thin_strips(edit turned, frame) }
-      }
-    }
-
-    expect (exposure is none) == (expected is none)
-    camera = exposure else continue
-    frame = expected else continue
-    expect_same(camera.layout.written(), frame, turned)
-  }
+  (text, frame) = build(plans, sizes, scale, margins)
+  expect_agreement(text, FrameModel { frame, plans }, steps)
 }
