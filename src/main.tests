@@ -3,7 +3,7 @@
 import server/scenarios { CommandResult, run_command }
 
 pub const camera: [u8] = embed "../examples/camera.txt"
-const shared_frame: [u8] = embed "../examples/shared.txt"
+pub const shared_frame: [u8] = embed "../examples/shared.txt"
 pub const mosaic: [u8] = embed "../examples/mosaic.txt"
 
 const broken = """

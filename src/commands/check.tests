@@ -105,3 +105,22 @@ test "check lists a mosaic's chip problems, and then each chip's gaps" with scen
     }
   })
 }
+
+test "only the ok line shows that a file is cut short, or that a whole chip is lost"
+    with scenarios {
+  with_tool(() => {
+    half = "readout left DATASEC=[1:1024,1:4096] DETSEC=[1:1024,1:4096]"
+    expect run_command("check -", input: half)
+      == prints("ok: one picture of [1:1024,1:4096] from 1 readout, binned 1x1")
+    expect run_command("check -", input: "picture [1:2048,1:4096]\n{half}")
+      == CommandResult { exit_code: 1, stdout: "gap: no readout covers [1025:2048,1:4096]\n" }
+
+    without_east = """
+      picture [1:461,1:100]
+      chip west [1:200,1:100]
+      readout w DATASEC=[1:200,1:100] DETSEC=[1:200,1:100]
+      """
+    expect run_command("check -", input: without_east)
+      == prints("ok: one picture of [1:461,1:100] from 1 readout on 1 chip, binned 1x1")
+  })
+}

@@ -1,6 +1,6 @@
 // What `crop` writes and refuses: for a plain camera, then a shared frame, and then a mosaic.
 import server/scenarios { CommandResult, run_command }
-import ../main { mosaic, prints, quadrants, stops, with_tool }
+import ../main { mosaic, prints, quadrants, shared_frame, stops, with_tool }
 
 test "crop writes a layout, and leaves out a readout that the window misses" with scenarios {
   with_tool(() => {
@@ -126,6 +126,36 @@ test "a strip is lost with the columns of another readout's data" with scenarios
         + "readout a DATASEC=[1:4,1:2] DETSEC=[1:4,1:2]\n",
       stderr: "sections: warning: nothing is left of readout a's calibration strip\n",
     }
+  })
+}
+
+test "a strip that loses only some of its columns in that way gets no warning" with scenarios {
+  with_tool(() => {
+    input = """
+      frame shared
+      readout a DATASEC=[1:100,1:50] BIASSEC=[101:132,1:50] DETSEC=[1:100,1:50]
+      readout b DATASEC=[33:132,51:100] BIASSEC=[1:32,51:100] DETSEC=[1:100,51:100]
+      """
+    expect run_command("crop - [1:70,1:100]", input: input) == prints("""
+      picture [1:70,1:100]
+      binning 1x1
+      frame shared
+      readout a DATASEC=[1:70,1:50] BIASSEC=[101:102,1:50] DETSEC=[1:70,1:50]
+      readout b DATASEC=[33:102,51:100] BIASSEC=[1:32,51:100] DETSEC=[1:70,51:100]
+      """)
+  })
+}
+
+test "without its frame line, a shared frame passes alike and is cropped otherwise" with scenarios {
+  with_tool(() => {
+    input = shared_frame.replace("frame shared", "")
+    expect run_command("check -", input: input) == run_command("check shared")
+    expect run_command("crop - [1001:1100,1:64]", input: input) == prints("""
+      picture [1001:1100,1:64]
+      binning 1x1
+      readout left DATASEC=[1:24,1:64] BIASSEC=[1049:1080,1:64] DETSEC=[1001:1024,1:64]
+      readout right DATASEC=[1100:1025,1:64] BIASSEC=[1133:1164,1:64] DETSEC=[1100:1025,1:64]
+      """)
   })
 }
 

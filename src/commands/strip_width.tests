@@ -174,6 +174,14 @@ test "a width that isn't a whole number from 1 up can't be read" with scenarios 
   })
 }
 
+test "if the width is given twice, the last counts and the first isn't read" with scenarios {
+  first = each("8", "wide")
+  with_tool(() => {
+    twice = run_command("bin camera 2x2 --strip-width {first} --strip-width 32")
+    expect twice.exit_code == 0 and twice == run_command("bin camera 2x2 --strip-width 32")
+  })
+}
+
 test "the help shows --strip-width, which only bin takes" with scenarios {
   with_tool(() => {
     expect run_command("--help").stdout.contains("--strip-width")
